@@ -1,0 +1,33 @@
+// The family as it really was. Players only learn of it through the registers, until the close.
+import ./county { Parish, Year }
+import ./names { Forename, Sex }
+
+pub type PersonId = index of Family.people
+
+pub data Person {
+  forename: Forename,
+  surname: Text,  // At birth.
+  born: Int,
+  died: Int? = none,  // None for those who outlived the registers, or were lost sight of.
+  father: PersonId? = none,
+  mother: PersonId? = none,
+  spouses: List<PersonId> = [],
+}
+
+pub fn Person.sex(self) -> Sex { @forename.sex }
+
+pub fn Person.parents(self) -> List<PersonId> { [@father, @mother].filter_map(parent => parent) }
+
+pub data Family { surname: Text, people: List<Person> = [] }
+
+// Something that a clerk might write down.
+pub data Event { year: Year, parish: Parish, what: Happening }
+
+pub type Happening =
+  | birth(child: PersonId)
+  | wedding(groom: PersonId, bride: PersonId)
+  | death(deceased: PersonId)
+  | census(head: PersonId, others: List<PersonId>)
+
+// The events are in the order in which they happened.
+pub data History { family: Family, events: List<Event> = [] }
