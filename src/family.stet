@@ -8,6 +8,8 @@ pub data Person {
   forename: Forename,
   surname: Text,  // At birth.
   born: Int,
+  birthplace: Parish? = none,  // None for those who came from outside the family.
+  trade: Text? = none,
   died: Int? = none,  // None for those who outlived the registers, or were lost sight of.
   father: PersonId? = none,
   mother: PersonId? = none,
@@ -25,7 +27,7 @@ pub data Event { year: Year, parish: Parish, what: Happening }
 
 pub type Happening =
   | birth(child: PersonId)
-  | wedding(groom: PersonId, bride: PersonId)
+  | wedding(groom: PersonId, bride: PersonId, grooms_parish: Parish)
   | death(deceased: PersonId)
   | census(head: PersonId, others: List<PersonId>)
 

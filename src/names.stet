@@ -15,6 +15,18 @@ pub table Forename | sex: Sex | usual: Str {
   sarah            | :female  | "Sarah"
 }
 
+// The other ways in which clerks write a name.
+pub table variants(name: Forename) -> List<Text> {
+  :john      => ["Jno.", "Johannes", "Jon"]
+  :william   => ["Wm.", "Gulielmus", "Will"]
+  :thomas    => ["Thos.", "Tomas", "Tom"]
+  :richard   => ["Richd.", "Ricardus", "Dick"]
+  :mary      => ["Maria", "Marey", "Molly"]
+  :elizabeth => ["Eliz.", "Elisabeth", "Betty"]
+  :ann       => ["Anne", "Anna", "Nancy"]
+  :sarah     => ["Sara", "Sarey", "Sally"]
+}
+
 pub fn forenames_for(sex: Sex) -> List<Forename> { Forename.all.filter(name => name.sex == sex) }
 
 // Each study is of one of these.

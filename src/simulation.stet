@@ -13,6 +13,10 @@ import ./names { Forename, Sex }
 const fewest_lines = 4
 const most_lines = 6
 
+const trades: List<Text> = [
+  "labourer", "weaver", "blacksmith", "carpenter", "miller", "shoemaker", "farmer", "boatman",
+]
+
 type World {
   rng: Rng,
   year: Year = first_year,
@@ -56,7 +60,15 @@ fn World.add(edit self, take person: Person) -> PersonId {
 // Adds someone whose parents are unknown.
 fn World.add_stranger(edit self, sex: Sex, surname: Str, age: Int) -> PersonId {
   forename = pick(edit @rng, names.forenames_for(sex))
-  @add(Person { forename, surname, born: @year - age })
+  trade = @choose_trade(sex, father: none)
+  @add(Person { forename, surname, born: @year - age, trade })
+}
+
+// The registers only give men's trades. A son tends to follow his father's.
+fn World.choose_trade(edit self, sex: Sex, father: PersonId?) -> Text? {
+  if sex is :female { return none }
+  if father is some(id) and @rng.chance(0.6) { return @person(id).trade }
+  pick(edit @rng, trades)
 }
 
 fn World.note(edit self, parish: Parish, take what: Happening) {
@@ -102,22 +114,22 @@ fn World.marry_in(edit self, groom: PersonId) {
     stranger
   }
 
-  @wed(groom, bride)
+  @wed(groom, bride, grooms_parish: home)
   @homes[bride] = home
 }
 
 fn World.marry_out(edit self, bride: PersonId) {
   surname = pick(edit @rng, names.other_surnames)
   groom = @add_stranger(:male, surname, age: @age(bride) + @rng.between(2, 8))
-  @wed(groom, bride)
+  @wed(groom, bride, grooms_parish: @home(bride))
   _ = @homes.swap_remove(bride)
 }
 
 // A wedding is in the bride's parish.
-fn World.wed(edit self, groom: PersonId, bride: PersonId) {
+fn World.wed(edit self, groom: PersonId, bride: PersonId, grooms_parish: Parish) {
   @family.people[groom].spouses.push(bride)
   @family.people[bride].spouses.push(groom)
-  @note(@home(bride), :wedding(groom, bride))
+  @note(@home(bride), :wedding(groom, bride, grooms_parish))
 }
 
 fn World.eligible_cousin(self, groom: PersonId) -> PersonId? {
@@ -145,9 +157,12 @@ fn World.births(edit self) {
     if children.any(child => @age(child) < 2) or not @rng.chance(0.36) { continue }
 
     forename = @choose_forename(father, mother, taken: children.map(id => @person(id).forename))
-    child = @add(Person { forename, surname: @family.surname, born: @year, father, mother })
-    @homes[child] = @home(mother)
-    @note(@home(mother), :birth(child))
+    trade = @choose_trade(forename.sex, father)
+    birthplace = @home(mother)
+    surname = @family.surname
+    child = @add(Person { forename, surname, born: @year, birthplace, trade, father, mother })
+    @homes[child] = birthplace
+    @note(birthplace, :birth(child))
   }
 }
 

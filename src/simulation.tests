@@ -44,13 +44,13 @@ test "only the living take part in events, and nobody marries a sibling or has t
     for event in events {
       present: List<PersonId> = match event.what {
         :birth(id) | :death(id) => [id]
-        :wedding(groom, bride) => [groom, bride]
+        :wedding(groom, bride, _) => [groom, bride]
         :census(head, others) => others + [head]
       }
 
       expect present.all(id => is_alive_in(family.people[id], event.year))
 
-      :wedding(groom, bride) = event.what else continue
+      :wedding(groom, bride, _) = event.what else continue
       (husband, wife) = (family.people[groom], family.people[bride])
       expect husband.father is none or husband.father != wife.father
       expect wife.spouses == [groom]
