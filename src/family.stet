@@ -2,7 +2,7 @@
 import ./county { Parish, Year }
 import ./names { Forename, Sex }
 
-pub type PersonId = index of Family.people
+pub type PersonId = Int  // A position in `Family.people`. The store can't save an index type.
 
 pub data Person {
   forename: Forename,

@@ -14,6 +14,11 @@ fn log_in(name: Str) -> TestClient {
     .with_login(anonymous().post("/login", "name={name}&password={name}+password", :form))
 }
 
+// Returns the new study's path.
+fn open_study(convener: TestClient, terms: Str = `{"title":"Autumn"}`) -> Text {
+  "/studies/{convener.post("/studies", terms).text_at("id")}"
+}
+
 test "a study is opened once for each idempotency key, and survives a crash" with scenarios {
   with_server(() => {
     ann = sign_up("ann").with_header("idempotency-key", "k")
@@ -38,6 +43,21 @@ test "a study's terms have to be in range" with scenarios {
   })
 }
 
+test "each study has an archive of its own, which outlasts a restart" with scenarios {
+  with_server(() => {
+    ann = sign_up("ann")
+    (first, second) = (open_study(ann), open_study(ann))
+    catalog = ann.get("{first}/catalog")
+    expect catalog.int_at("volumes.size") == 150 and catalog.contains(`"survives":false`)
+    expect catalog.body != ann.get("{second}/catalog").body
+    expect ann.get("/studies/unknown/catalog").status() == 404
+
+    kill()
+    start([])
+    expect ann.get("{first}/catalog").body == catalog.body
+  })
+}
+
 // Creates one customer, which here is a single member. The next tests find each route by
 // themselves. If one of them can't make a request work, send that route one here.
 fn set_up_customer(name: Str) -> Customer {
@@ -47,7 +67,7 @@ fn set_up_customer(name: Str) -> Customer {
 
 test "each route keeps members apart" with scenarios {
   set_time_limit(5m)
-  access_test.run(with_server, set_up_customer)
+  access_test.run(with_server, set_up_customer, [:shared("GET /studies/:id/catalog")])
 }
 
 // This sends thousands of generated requests, and fails if one breaks a rule in state.stet, causes

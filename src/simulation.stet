@@ -54,7 +54,7 @@ fn World.spouse(self, id: PersonId) -> PersonId? {
 
 fn World.add(edit self, take person: Person) -> PersonId {
   @family.people.push(person)
-  PersonId.at(@family.people, @family.people.size - 1)
+  @family.people.size - 1
 }
 
 // Adds someone whose parents are unknown.

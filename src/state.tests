@@ -17,3 +17,18 @@ test "a study's convener is the member who opened it" {
   expect is_allowed(State {}, "ann", state => state.studies.insert("s", study_by("ann")))
   expect not is_allowed(State {}, "bo", state => state.studies.insert("s", study_by("ann")))
 }
+
+test "an archive and its answers are never rewritten" {
+  (first, first_key) = archive.generate(1)
+  (second, second_key) = archive.generate(2)
+  var before = State {}
+  before.archives.insert("s", first)
+  before.answer_keys.insert("s", Private("s", first_key))
+  expect is_allowed(before, "ann", state => state.archives.insert("t", second))
+  expect not is_allowed(before, "ann", state => state.archives.put("s", second))
+  expect not is_allowed(
+    before,
+    "ann",
+    state => state.answer_keys.put("s", Private("s", second_key)),
+  )
+}
