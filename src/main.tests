@@ -58,6 +58,36 @@ test "each study has an archive of its own, which outlasts a restart" with scena
   })
 }
 
+test "members find a study, and join it until it closes" with scenarios {
+  with_server(() => {
+    (ann, bo, cy) = (sign_up("ann"), sign_up("bo"), sign_up("cy"))
+    _ = open_study(ann, `{"title":"Summer"}`)
+    study = open_study(ann, `{"title":"Autumn","days":1}`)
+    expect bo.get("/studies").text_at("studies.0.title") == "Autumn"
+    for _ in 0..2 {
+      expect bo.post("{study}/players", "").json_at("players") == `["ann","bo"]`
+    }
+
+    wait(day)
+    expect cy.post("{study}/players", "").text_at("error") == "closed"
+    expect cy.get(study).json_at("players") == `["ann","bo"]`
+  })
+}
+
+test "a study outlasts its convener, and goes with its last player" with scenarios {
+  with_server(() => {
+    (ann, bo, cy) = (sign_up("ann"), sign_up("bo"), sign_up("cy"))
+    study = open_study(ann)
+    expect bo.post("{study}/players", "").status() == 200
+    expect ann.delete("/me").status() == 204
+    wait(1m)  // A member's rows are deleted in the background.
+    expect cy.get(study).json_at("players") == `["bo"]`
+    expect bo.delete("/me").status() == 204
+    wait(1m)
+    expect cy.get(study).status() == 404
+  })
+}
+
 // Creates one customer, which here is a single member. The next tests find each route by
 // themselves. If one of them can't make a request work, send that route one here.
 fn set_up_customer(name: Str) -> Customer {
@@ -67,7 +97,13 @@ fn set_up_customer(name: Str) -> Customer {
 
 test "each route keeps members apart" with scenarios {
   set_time_limit(5m)
-  access_test.run(with_server, set_up_customer, [:shared("GET /studies/:id/catalog")])
+  access_test.run(with_server, set_up_customer, [
+    // Every member may find and join any study.
+    :shared("GET /studies"),
+    :shared("GET /studies/:id"),
+    :shared("GET /studies/:id/catalog"),
+    :shared("POST /studies/:id/players"),
+  ])
 }
 
 // This sends thousands of generated requests, and fails if one breaks a rule in state.stet, causes

@@ -1,15 +1,24 @@
 // The stored data, and the rules that it follows. Rows are kept in memory, and each change is
 // synced to a log on disk before its response is sent.
+import error
 import server/private_rows { Private }
 import server/saved_state { Tx }
 import server/store
 import ./archive { AnswerKey, Archive }
 import ./study { Study }
 
+pub data StudyIndexes { player: store.Index<Text> }
+
+pub StudyIndexes is store.Indexes<Text, Study> {
+  fn add_keys(edit self, _id: Text, study: Study) {
+    for id, _ in study.players { @player.add(id) }
+  }
+}
+
 // An archive is stored whole, and not as its seed, so that a new release of the generator can't
 // change a study that's under way.
 pub type State {
-  pub studies: store.Table<Text, Study> = store.Table(),
+  pub studies: store.Table<Text, Study, store.InMemory, StudyIndexes> = store.Table(),
 
   // These are found by their study's id, which is also the owner of an answer key.
   pub archives: store.Table<Text, Archive> = store.Table(),
@@ -24,10 +33,29 @@ pub fn State.archive_of(self, study_id: Str) -> Archive {
   @archives.get(study_id) else panic("every study has an archive")
 }
 
-// Deletes a removed member's rows. The library calls it as that member.
-pub fn State.remove_member(edit self, edit _tx: Tx, _member_id: Str) {
+pub fn State.enroll(edit self, tx: Tx, study_id: Str) {
+  member = tx.members.get(tx.user_id) else fail error.new(401, "Your account has been deleted.")
+  _ = @studies.update(study_id, study => study.players[member.id] = member.name)
+}
+
+// Takes a player out of a study. The study itself goes with its last player.
+pub fn State.withdraw(edit self, study_id: Str, player: Str) {
   // A new table won't compile until it's listed here.
   State { studies: _, archives: _, answer_keys: _ } = self
+
+  _ = @studies.update(study_id, study => study.players.retain((id, _) => id != player))
+  if @studies.get(study_id) is some(study) and study.players.is_empty() {
+    @studies.remove(study_id)
+    @archives.remove(study_id)
+    @answer_keys.remove(study_id)
+  }
+}
+
+// Deletes a removed member's rows. The library calls it as that member.
+pub fn State.remove_member(edit self, edit tx: Tx, _member_id: Str) {
+  for study_id in @studies.all_with_key(it => it.player, tx.user_id).keys() {
+    @withdraw(study_id, tx.user_id)
+  }
 }
 
 pub State is saved_state.Stored {
@@ -46,5 +74,14 @@ pub State is saved_state.Stored {
     is_fixed = archives.all_changes(before.archives, (_, was, now) => was is none or now is none)
       and answer_keys.all_changes(before.answer_keys, (_, was, now) => was is none or now is none)
     tx.guard_rule("an archive and its answers are never rewritten", is_fixed)
+
+    // A request may break these, so they have messages, and get 409.
+    has_room = studies.all_new_values(before.studies, it => it.players.size, size => size <= 100)
+    tx.guard_rule("a study has at most 100 players", has_room, message: "This study is full.")
+    tx.guard_rule(
+      "a member is in at most 50 studies",
+      studies.count_by(it => it.player, tx.user_id) <= 50,
+      message: "You are in too many studies.",
+    )
   }
 }

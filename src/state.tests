@@ -32,3 +32,39 @@ test "an archive and its answers are never rewritten" {
     state => state.answer_keys.put("s", Private("s", second_key)),
   )
 }
+
+fn add_study(edit state: State, id: Str, players: [Text]) {
+  state.studies.put(id, Study { ..study_by("ann"), players: Map.of(players, it => (it, it)) })
+}
+
+test "a study has at most 100 players" {
+  members = List.filled_by(101, i => "m{i}")
+  expect is_allowed(State {}, "ann", state => add_study(edit state, "s", members[..100]))
+  expect not is_allowed(State {}, "ann", state => add_study(edit state, "s", members))
+}
+
+test "a member is in at most 50 studies" {
+  var before = State {}
+  for i in 0..49 { add_study(edit before, "{i}", ["ann"]) }
+  expect is_allowed(before, "ann", state => add_study(edit state, "49", ["ann"]))
+  expect not is_allowed(
+    before,
+    "ann",
+    state => for id in ["49", "50"] { add_study(edit state, id, ["ann"]) },
+  )
+}
+
+test "a removed member's rows are deleted, and nobody else's are" {
+  var state = State {}, tx = saved_state.fake_tx("ann", Moment.epoch())
+  (invented, key) = archive.generate(1)
+  add_study(edit state, "alone", ["ann"])
+  add_study(edit state, "shared", ["ann", "bo"])
+  for id in ["alone", "shared"] {
+    state.archives.insert(id, invented)
+    state.answer_keys.insert(id, Private(id, key))
+  }
+
+  state.remove_member(edit tx, "ann")
+  expect state.studies.all().values().map(study => study.players.keys()) == [["bo"]]
+  expect state.archives.all().keys() == ["shared"] and state.answer_keys.all().keys() == ["shared"]
+}

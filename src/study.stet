@@ -9,4 +9,7 @@ pub data Study {
   convener: Text,  // The id of the member who opened it.
   searches_per_day: Allowance,
   closes_at: Moment,
+  players: Map<Text, Text> = Map(),  // Their names, by their ids.
 }
+
+pub fn Study.is_open(self, now: Moment) -> Bool { now < @closes_at }

@@ -1,19 +1,28 @@
-// The routes for studies.
+// The routes for opening, finding and joining studies. What they show is open to every member.
 import error
 import json { Json }
 import server/http { Created, Reply, Request, Response, SignedIn }
 import server/private_rows { Private }
 import server/verbs { Verbs }
 import ./archive { Volume }
-import ./state { database }
+import ./state { State, database }
 import ./study { Allowance, Study, Title }
 
 pub fn add_routes(edit router: http.Router<Text>) {
+  router.read("GET /studies", list)
   router.write("POST /studies", open)
+  router.read("GET /studies/:id", show)
+  router.write("POST /studies/:id/players", join)
   router.read("GET /studies/:id/catalog", catalog)
 }
 
-data StudyView is Json { id: Text, title: Text, searches_per_day: Int, closes_at: Moment }
+data StudyView is Json {
+  id: Text,
+  title: Text,
+  searches_per_day: Int,
+  closes_at: Moment,
+  players: List<Text>,
+}
 
 fn view(id: Str, study: Study) -> StudyView {
   StudyView {
@@ -21,7 +30,26 @@ fn view(id: Str, study: Study) -> StudyView {
     title: study.title,
     searches_per_day: study.searches_per_day,
     closes_at: study.closes_at,
+    players: study.players.values(),
   }
+}
+
+fn view_of(state: State, id: Str) -> StudyView { view(id, error.found(state.studies.get(id))) }
+
+data Cursor is http.Query { from: Text = "" }
+data StudyList { studies: List<StudyView>, next: Text? }
+StudyList is Json { writes_null = true }
+
+// The newest come first.
+fn list(_: SignedIn<Text>, request: Request, cursor: Cursor) -> StudyList {
+  database.read(request, state => {
+    page = state.studies.all().reversed().page(cursor.from, 50, (id, study) => view(id, study))
+    StudyList { studies: page.items, next: page.next }
+  })
+}
+
+fn show(_: SignedIn<Text>, request: Request, id: Str) -> StudyView {
+  database.read(request, state => view_of(state, id))
 }
 
 type Days = Int where 1 <= it <= 90
@@ -44,7 +72,21 @@ fn open(caller: SignedIn<Text>, request: Request, new: NewStudy) -> Response {
     state.studies.insert(id, study)
     state.archives.insert(id, invented)
     state.answer_keys.insert(id, Private(id, answer_key))
-    Created(view(id, study)).respond()
+    state.enroll(tx, id)
+    Created(view_of(state, id)).respond()
+  })
+}
+
+// Joining again changes nothing.
+fn join(caller: SignedIn<Text>, request: Request, id: Str) -> Response {
+  database.write(request, caller, (state, tx) => {
+    study = error.found(state.studies.get(id))
+    if not study.is_open(tx.now) {
+      fail error.conflict("This study has closed.", code: "closed")
+    }
+
+    state.enroll(tx, id)
+    http.json_of(200, view_of(state, id))
   })
 }
 
