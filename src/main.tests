@@ -1,7 +1,12 @@
 // These tests run the real server on a simulated network, disk and clock.
+import json
+import tasks
 import server/access_test { Customer }
 import server/request_search
-import server/scenarios { TestClient, anonymous, as_user, day, kill, start, wait }
+import server/scenarios { Reply, TestClient, anonymous, as_user, day, kill, start, wait }
+import server/two_worlds
+import ./archive { Volume }
+import ./search { Query }
 
 fn with_server(scenario: fn()) { scenarios.run(main, scenario) }
 
@@ -88,10 +93,130 @@ test "a study outlasts its convener, and goes with its last player" with scenari
   })
 }
 
+// Searches the nth of the volumes that survive. The catalog lists baptisms first.
+fn search_volume(player: TestClient, study: Str, n: Int) -> Reply {
+  player.post("{study}/searches", queries(player, study)[n])
+}
+
+// A search of each volume that survives.
+fn queries(player: TestClient, study: Str) -> List<Text> {
+  volumes_of(player, study).filter(volume => volume.survives).map(volume => query_for(volume))
+}
+
+fn volumes_of(player: TestClient, study: Str) -> List<Volume> {
+  json.try_decode<List<Volume>>(player.get("{study}/catalog").json_at("volumes"))
+    else panic("a catalog lists volumes")
+}
+
+fn query_for(volume: Volume) -> Text {
+  json.object()
+    .put("register", volume.register.name)
+    .put("parish", volume.parish.name)
+    .put("from", volume.from)
+    .put("to", volume.to)
+    .finish()
+}
+
+test "each player gets a few searches a day, and a repeat or a lost volume costs none"
+    with scenarios {
+  with_server(() => {
+    (ann, bo) = (sign_up("ann"), sign_up("bo"))
+    study = open_study(ann, `{"title":"Autumn","days":2,"searches_per_day":2}`)
+    lost = volumes_of(ann, study).first_where(it => not it.survives) else panic("some are lost")
+    expect ann.post("{study}/searches", query_for(lost)).text_at("error") == "no_volume"
+    expect [0, 0, 1, 0].map(n => search_volume(ann, study, n).int_at("searches_left"))
+      == [1, 1, 0, 0]
+    expect search_volume(ann, study, 2).status() == 429
+
+    // Joining again doesn't give a new desk.
+    expect ann.post("{study}/players", "").status() == 200
+    expect search_volume(ann, study, 2).status() == 429
+
+    expect search_volume(bo, study, 0).text_at("error") == "not_joined"
+    expect bo.post("{study}/players", "").status() == 200
+    expect search_volume(bo, study, 0).int_at("searches_left") == 1
+
+    wait(15h)  // Past midnight.
+    expect ann.get("{study}/searches").int_at("searches_left") == 2
+    expect search_volume(ann, study, 2).int_at("searches_left") == 1
+    wait(2 * day)
+    expect search_volume(ann, study, 3).text_at("error") == "closed"
+    expect ann.get("{study}/searches").int_at("searches.size") == 3
+  })
+}
+
+test "a search has to be narrow" with scenarios {
+  with_server(() => {
+    ann = sign_up("ann")
+    study = open_study(ann)
+    for terms in [
+      `"from":1700,"to":1725,"parish":"aldwick"}`,
+      `"from":1710,"to":1709,"parish":"aldwick"}`,
+      `"from":1699,"to":1700,"parish":"aldwick"}`,
+      `"from":1700,"to":1724}`,
+    ] {
+      expect ann.post("{study}/searches", `{"register":"burials",` + terms).status() == 400
+    }
+
+    expect ann.get("{study}/searches").int_at("searches_left") == 5
+  })
+}
+
+test "a player holds just the records that their searches found" with scenarios {
+  with_server(() => {
+    ann = sign_up("ann")
+    study = open_study(ann, `{"title":"Autumn","searches_per_day":20}`)
+    expect ann.get("{study}/records").json_at("records") == "[]"
+    found =
+      queries(ann, study)[..20].sum(it => ann.post("{study}/searches", it).int_at("records.size"))
+    expect found > 0 and ann.get("{study}/records").int_at("records.size") == found
+  })
+}
+
+// `simulate` runs this many times, with the server's tasks in other orders, and with a crash, a
+// power loss or a disk fault at each write in turn.
+test "searches sent at once never beat the allowance, and one that's delivered is kept"
+    with scenarios {
+  with_server(() => {
+    ann = sign_up("ann")
+    study = open_study(ann, `{"title":"Autumn","searches_per_day":2}`)
+    wanted = queries(ann, study)
+    replies = simulate(() => tasks.map_index(3, i => ann.post("{study}/searches", wanted[i])))
+
+    saved = ann.get("{study}/searches")
+    expect saved.int_at("searches.size") <= 2
+    for i, reply in replies {
+      query = json.encode(json.decode<Query>(wanted[i]))
+      if reply.end is :status(200) { expect saved.body.contains(query) }
+    }
+
+    retries = tasks.map_index(3, i => ann.post("{study}/searches", wanted[i]).status())
+    expect retries.sorted() == [200, 200, 429]
+  })
+}
+
+// This runs in two worlds, and Ann does her research in only one. Then Bo and a guest try every
+// route, and the test fails if they're sent anything different.
+test "nobody else can tell what Ann has done in a study that they share" with scenarios {
+  two_worlds.run(with_server, worlds => {
+    (ann, bo) = (sign_up("ann"), sign_up("bo"))
+    study = open_study(ann)
+    expect bo.post("{study}/players", "").status() == 200
+    query = queries(ann, study)[0]
+    _ = worlds.secretly(
+      owner: ann,
+      outsiders: [bo, anonymous()],
+      () => ann.post("{study}/searches", query),
+    )
+  })
+}
+
 // Creates one customer, which here is a single member. The next tests find each route by
 // themselves. If one of them can't make a request work, send that route one here.
 fn set_up_customer(name: Str) -> Customer {
   (owner, spare) = (sign_up(name), log_in(name))
+  study = open_study(owner, json.object().put("title", name).put("searches_per_day", 2).finish())
+  _ = search_volume(owner, study, 0)
   Customer { people: [owner], leavers: [(spare, spare.new_request("POST", "/logout", ""))] }
 }
 

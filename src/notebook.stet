@@ -22,8 +22,6 @@ pub fn Notebook.searches_left(self, day: Int) -> Int {
   @allowance - @searches.count(it => it.day == day)
 }
 
-pub fn Notebook.has_ordered(self, query: Query) -> Bool { @searches.any(it => it.query == query) }
-
 // Returns false if the day's allowance is spent.
 pub fn Notebook.add(edit self, search: Search) -> Bool {
   claim result == ((old @searches).count(it => it.day == search.day) < @allowance)

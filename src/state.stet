@@ -5,6 +5,8 @@ import server/private_rows { Private }
 import server/saved_state { Tx }
 import server/store
 import ./archive { AnswerKey, Archive }
+import ./desk { Desk }
+import ./notebook { Notebook }
 import ./study { Study }
 
 pub data StudyIndexes { player: store.Index<Text> }
@@ -21,28 +23,38 @@ pub type State {
   pub studies: store.Table<Text, Study, store.InMemory, StudyIndexes> = store.Table(),
 
   // These are found by their study's id, which is also the owner of an answer key.
-  pub archives: store.Table<Text, Archive> = store.Table(),
-  pub answer_keys: store.Table<Text, Private<AnswerKey>> = store.Table(),
+  pub archives: store.Table<Text, Frozen<Archive>> = store.Table(),
+  pub answer_keys: store.Table<Text, Private<Frozen<AnswerKey>>> = store.Table(),
+
+  // By study and player.
+  pub desks: store.Table<(Text, Text), Private<Desk>> = store.Table(),
 }
 
 pub State is store.Tables
 
 pub const database = saved_state.Database<State>.new()
 
-pub fn State.archive_of(self, study_id: Str) -> Archive {
-  @archives.get(study_id) else panic("every study has an archive")
+pub fn State.archive_of(self, study_id: Str) -> Frozen<Archive> {
+  error.found(@archives.get(study_id))
 }
 
 pub fn State.enroll(edit self, tx: Tx, study_id: Str) {
   member = tx.members.get(tx.user_id) else fail error.new(401, "Your account has been deleted.")
-  _ = @studies.update(study_id, study => study.players[member.id] = member.name)
+  var study = error.found(@studies.get(study_id))
+  if study.players.has(member.id) { return }
+
+  desk = Desk { notebook: Notebook(study.searches_per_day) }
+  @desks.insert((study_id, tx.user_id), Private(tx.user_id, desk))
+  study.players[member.id] = member.name
+  @studies.put(study_id, study)
 }
 
 // Takes a player out of a study. The study itself goes with its last player.
 pub fn State.withdraw(edit self, study_id: Str, player: Str) {
   // A new table won't compile until it's listed here.
-  State { studies: _, archives: _, answer_keys: _ } = self
+  State { studies: _, archives: _, answer_keys: _, desks: _ } = self
 
+  @desks.remove((study_id, player))
   _ = @studies.update(study_id, study => study.players.retain((id, _) => id != player))
   if @studies.get(study_id) is some(study) and study.players.is_empty() {
     @studies.remove(study_id)
@@ -65,7 +77,7 @@ pub State is saved_state.Stored {
   // saved. state.tests breaks each one.
   fn rules(before: State, after: State, edit tx: Tx) {
     // A new table won't compile until it's listed here.
-    State { studies, archives, answer_keys } = after
+    State { studies, archives, answer_keys, desks } = after
 
     true_convener =
       studies.all_new_values(before.studies, it => it.convener, id => id == tx.user_id)
@@ -74,6 +86,18 @@ pub State is saved_state.Stored {
     is_fixed = archives.all_changes(before.archives, (_, was, now) => was is none or now is none)
       and answer_keys.all_changes(before.answer_keys, (_, was, now) => was is none or now is none)
     tx.guard_rule("an archive and its answers are never rewritten", is_fixed)
+
+    only_own_desk = desks.all_changes(before.desks, ((_, player), _, desk) => {
+      player == tx.user_id and (desk is none or desk?.owner == player)
+    })
+
+    tx.guard_rule("a player can change only their own desk", only_own_desk)
+
+    only_while_open = desks.all_changes(before.desks, ((study_id, _), _, desk) => {
+      desk is none or (studies.get(study_id) is some(study) and study.is_open(tx.now))
+    })
+
+    tx.guard_rule("no desk changes after the close", only_while_open)
 
     // A request may break these, so they have messages, and get 409.
     has_room = studies.all_new_values(before.studies, it => it.players.size, size => size <= 100)

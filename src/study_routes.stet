@@ -4,6 +4,7 @@ import json { Json }
 import server/http { Created, Reply, Request, Response, SignedIn }
 import server/private_rows { Private }
 import server/verbs { Verbs }
+import ./access
 import ./archive { Volume }
 import ./state { State, database }
 import ./study { Allowance, Study, Title }
@@ -58,7 +59,10 @@ data NewStudy is Json { title: Title, days: Days = 14, searches_per_day: Allowan
 fn open(caller: SignedIn<Text>, request: Request, new: NewStudy) -> Response {
   // The seed is never stored or sent, since it would give the answers away.
   seed = Random.bytes(8).load_le64(0)
-  (invented, answer_key) = request.compute(() => archive.generate(seed))
+  (invented, answer_key) = request.compute(() => {
+    (shelves, answers) = archive.generate(seed)
+    (Frozen.of(shelves), Frozen.of(answers))
+  })
 
   database.write(request, caller, (state, tx) => {
     id = tx.new_id()
@@ -80,11 +84,7 @@ fn open(caller: SignedIn<Text>, request: Request, new: NewStudy) -> Response {
 // Joining again changes nothing.
 fn join(caller: SignedIn<Text>, request: Request, id: Str) -> Response {
   database.write(request, caller, (state, tx) => {
-    study = error.found(state.studies.get(id))
-    if not study.is_open(tx.now) {
-      fail error.conflict("This study has closed.", code: "closed")
-    }
-
+    access.permit_play(state, tx, id)
     state.enroll(tx, id)
     http.json_of(200, view_of(state, id))
   })
@@ -94,7 +94,6 @@ data Catalog is Json { surname: Text, volumes: List<Volume> }
 
 fn catalog(_: SignedIn<Text>, request: Request, id: Str) -> Catalog {
   database.read(request, state => {
-    if not state.studies.has(id) { fail error.not_found() }
     shelves = state.archive_of(id)
     Catalog { surname: shelves.surname, volumes: shelves.volumes }
   })

@@ -1,0 +1,52 @@
+// Who may do what. Handlers look inside private rows only through these functions, and don't test
+// the caller themselves.
+import error
+import server/http
+import server/private_rows { Private, Reader }
+import server/saved_state { Tx }
+import ./desk { Desk }
+import ./state { State }
+
+// Who is asking. The field is private, so that handlers can't read a row themselves.
+pub check Viewer { reader: Reader }
+
+pub fn viewer_for(caller: http.SignedIn<Text>) -> Viewer {
+  claim result.reader.owner == caller.id
+
+  Viewer { reader: private_rows.read_as(caller.id) }
+}
+
+// Who a change is for, which a handler can't set.
+pub fn writer_for(tx: Tx) -> Viewer {
+  claim result.reader.owner == tx.user_id
+
+  Viewer { reader: private_rows.read_as(tx.user_id) }
+}
+
+// The viewer's own desk in a study.
+pub fn desk_of(state: State, viewer: Viewer, study_id: Str) -> Desk {
+  if not state.studies.has(study_id) { fail error.not_found() }
+  stored = state.desks.get((study_id, viewer.reader.owner))
+    else fail error.forbidden("Join this study first.", code: "not_joined")
+  stored.read(viewer.reader) else panic("a desk is stored under its owner's id")
+}
+
+pub fn permit_play(state: State, tx: Tx, study_id: Str) {
+  if not error.found(state.studies.get(study_id)).is_open(tx.now) {
+    fail error.conflict("This study has closed.", code: "closed")
+  }
+}
+
+// Changes the writer's own desk, as long as the study is open.
+pub fn edit_desk<T>(
+  edit state: State,
+  tx: Tx,
+  study_id: Str,
+  change: fn(edit Desk) -> T fails error.Error,
+) -> T {
+  var desk = desk_of(state, writer_for(tx), study_id)
+  permit_play(state, tx, study_id)
+  outcome = change(edit desk)
+  state.desks.put((study_id, tx.user_id), Private(tx.user_id, desk))
+  outcome
+}
