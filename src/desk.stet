@@ -2,9 +2,14 @@
 import error
 import ./archive { Archive }
 import ./notebook { Notebook, Search }
+import ./records { EntryId }
 import ./search { Query }
+import ./tree { Label, Refusal, Tree }
 
-pub data Desk { notebook: Notebook }
+// That's more than any archive has entries.
+const most_people = 3_000
+
+pub data Desk { notebook: Notebook, tree: Tree = Tree() }
 
 // Repeating a search is free, and so is asking for one that has nothing to read.
 pub fn Desk.order(edit self, archive: Archive, query: Query, now: Moment) -> Search {
@@ -19,4 +24,30 @@ pub fn Desk.order(edit self, archive: Archive, query: Query, now: Moment) -> Sea
   }
 
   search
+}
+
+pub fn Desk.put_person(edit self, archive: Archive, label: Label, entries: [EntryId]) {
+  held = Set.of(@notebook.held(archive.records).flat_map(record => record.entries.map(it => it.id)))
+
+  // The answer is the same whether or not the archive has such an entry.
+  if entries.first_where(entry => not held.has(entry)) is some(missing) {
+    fail error.conflict("You don't hold entry {missing}.", code: "not_held")
+  }
+
+  if @tree.people.size >= most_people and not @tree.people.has(label) {
+    fail error.conflict("A tree has at most {most_people} people.", code: "tree_full")
+  }
+
+  @tree.put_person(label, entries) catch refusal { fail explain(refusal) }
+}
+
+pub fn Desk.remove_person(edit self, label: Label) {
+  if not @tree.people.has(label) { fail error.not_found() }
+  @tree.remove_person(label)
+}
+
+fn explain(refusal: Refusal) -> error.Error {
+  match refusal {
+    :entry_taken(entry) => error.conflict("Entry {entry} is someone else's.", code: "entry_taken")
+  }
 }

@@ -15,6 +15,7 @@ import ./accounts
 import ./search_routes
 import ./state { database }
 import ./study_routes
+import ./tree_routes
 
 // A desk can only be read for its owner, once they've signed in or in a change that's made for
 // them. That takes this claim and those in access.stet.
@@ -24,6 +25,7 @@ fn add_routes(edit router: http.Router<Text>) {
   accounts.add_routes(edit router)
   study_routes.add_routes(edit router)
   search_routes.add_routes(edit router)
+  tree_routes.add_routes(edit router)
   router.health("/healthz", () => true)
 }
 

@@ -6,6 +6,7 @@ import server/request_search
 import server/scenarios { Reply, TestClient, anonymous, as_user, day, kill, start, wait }
 import server/two_worlds
 import ./archive { Volume }
+import ./records { EntryId, Record }
 import ./search { Query }
 
 fn with_server(scenario: fn()) { scenarios.run(main, scenario) }
@@ -195,6 +196,62 @@ test "searches sent at once never beat the allowance, and one that's delivered i
   })
 }
 
+fn records_of(player: TestClient, study: Str) -> List<Record> {
+  json.try_decode<List<Record>>(player.get("{study}/records").json_at("records"))
+    else panic("it lists records")
+}
+
+// Searches until the player holds a baptism, and returns it.
+fn find_baptism(player: TestClient, study: Str) -> Record {
+  for query in queries(player, study) {
+    expect player.post("{study}/searches", query).status() == 200
+    if records_of(player, study).first() is some(record) { return record }
+  }
+
+  panic("some baptism survives")
+}
+
+const generous = `{"title":"Autumn","searches_per_day":20}`
+
+fn put_person(player: TestClient, study: Str, label: Str, entries: [EntryId]) -> Reply {
+  player.put("{study}/people/{label}", json.object().put("entries", entries).finish())
+}
+
+test "a player groups the entries that they hold into people" with scenarios {
+  with_server(() => {
+    (ann, bo) = (sign_up("ann"), sign_up("bo"))
+    study = open_study(ann, generous)
+    entry = find_baptism(ann, study).entries[0].id
+    expect put_person(ann, study, "john", [entry]).status() == 204
+    expect put_person(ann, study, "jack", [entry]).text_at("error") == "entry_taken"
+    expect put_person(ann, study, "Jack", []).status() == 404
+    expect put_person(ann, study, "jack", [-1]).text_at("error") == "not_held"
+
+    expect bo.post("{study}/players", "").status() == 200
+    expect put_person(bo, study, "john", [entry]).text_at("error") == "not_held"
+    expect bo.delete("{study}/people/john").status() == 404
+
+    kill()
+    start([])
+    expect ann.get("{study}/tree").json_at("people.john") == "[{entry}]"
+    expect ann.delete("{study}/people/john").status() == 204
+    expect put_person(ann, study, "jack", [entry]).status() == 204
+  })
+}
+
+test "when two requests give one entry to different people, only one succeeds" with scenarios {
+  with_server(() => {
+    ann = sign_up("ann")
+    study = open_study(ann, generous)
+    entry = find_baptism(ann, study).entries[0].id
+    statuses = simulate(only: [], () => {
+      tasks.map_index(2, i => put_person(ann, study, "john-{i}", [entry]).status())
+    })
+
+    expect statuses.sorted() == [204, 409]
+  })
+}
+
 // This runs in two worlds, and Ann does her research in only one. Then Bo and a guest try every
 // route, and the test fails if they're sent anything different.
 test "nobody else can tell what Ann has done in a study that they share" with scenarios {
@@ -203,11 +260,10 @@ test "nobody else can tell what Ann has done in a study that they share" with sc
     study = open_study(ann)
     expect bo.post("{study}/players", "").status() == 200
     query = queries(ann, study)[0]
-    _ = worlds.secretly(
-      owner: ann,
-      outsiders: [bo, anonymous()],
-      () => ann.post("{study}/searches", query),
-    )
+    _ = worlds.secretly(owner: ann, outsiders: [bo, anonymous()], () => {
+      _ = ann.post("{study}/searches", query)
+      put_person(ann, study, "john", [])
+    })
   })
 }
 
@@ -217,6 +273,7 @@ fn set_up_customer(name: Str) -> Customer {
   (owner, spare) = (sign_up(name), log_in(name))
   study = open_study(owner, json.object().put("title", name).put("searches_per_day", 2).finish())
   _ = search_volume(owner, study, 0)
+  _ = put_person(owner, study, name, [])
   Customer { people: [owner], leavers: [(spare, spare.new_request("POST", "/logout", ""))] }
 }
 

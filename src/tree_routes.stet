@@ -1,0 +1,46 @@
+// The routes for a player's own tree.
+import json { Json }
+import server/http { Request, Response, SignedIn }
+import server/verbs { Verbs }
+import ./access
+import ./records { EntryId }
+import ./state { database }
+import ./tree { Label }
+
+pub fn add_routes(edit router: http.Router<Text>) {
+  router.read("GET /studies/:id/tree", show)
+  router.write("PUT /studies/:id/people/:label", put_person)
+  router.write("DELETE /studies/:id/people/:label", remove_person)
+}
+
+data TreeView is Json { people: Map<Label, List<EntryId>> }
+
+fn show(caller: SignedIn<Text>, request: Request, id: Str) -> TreeView {
+  database.read(request, state => {
+    desk = access.desk_of(state, access.viewer_for(caller), id)
+    TreeView { people: desk.tree.grouping() }
+  })
+}
+
+data PersonBody is Json { entries: List<EntryId> }
+
+fn put_person(
+  caller: SignedIn<Text>,
+  request: Request,
+  id: Str,
+  label: Label,
+  person: PersonBody,
+) -> Response {
+  database.write(request, caller, (state, tx) => {
+    archive = state.archive_of(id)
+    access.edit_desk(edit state, tx, id, desk => desk.put_person(archive, label, person.entries))
+    http.empty(204)
+  })
+}
+
+fn remove_person(caller: SignedIn<Text>, request: Request, id: Str, label: Label) -> Response {
+  database.write(request, caller, (state, tx) => {
+    access.edit_desk(edit state, tx, id, desk => desk.remove_person(label))
+    http.empty(204)
+  })
+}
