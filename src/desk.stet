@@ -1,13 +1,16 @@
 // One player's private work in one study.
 import error
 import ./archive { Archive }
+import ./household { Household }
+import ./label { Label }
 import ./notebook { Notebook, Search }
 import ./records { EntryId }
 import ./search { Query }
-import ./tree { Label, Refusal, Tree }
+import ./tree { Refusal, Tree }
 
-// That's more than any archive has entries.
+// These are far more than any family needs.
 const most_people = 3_000
+const most_households = 1_000
 
 pub data Desk { notebook: Notebook, tree: Tree = Tree() }
 
@@ -46,8 +49,25 @@ pub fn Desk.remove_person(edit self, label: Label) {
   @tree.remove_person(label)
 }
 
+pub fn Desk.put_household(edit self, label: Label, household: Household) {
+  if @tree.households.size >= most_households and not @tree.households.has(label) {
+    fail error.conflict("A tree has at most {most_households} households.", code: "tree_full")
+  }
+
+  @tree.put_household(label, household) catch refusal { fail explain(refusal) }
+}
+
+pub fn Desk.remove_household(edit self, label: Label) {
+  if not @tree.households.has(label) { fail error.not_found() }
+  @tree.remove_household(label)
+}
+
 fn explain(refusal: Refusal) -> error.Error {
   match refusal {
     :entry_taken(entry) => error.conflict("Entry {entry} is someone else's.", code: "entry_taken")
+    :unknown_person => error.conflict("Add each person to your tree first.", code: "unknown_person")
+    :already_a_child =>
+      error.conflict("Nobody can be listed as a child twice.", code: "already_a_child")
+    :own_ancestor => error.conflict("Nobody can be their own ancestor.", code: "own_ancestor")
   }
 }

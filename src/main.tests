@@ -252,6 +252,41 @@ test "when two requests give one entry to different people, only one succeeds" w
   })
 }
 
+test "a player links people into households" with scenarios {
+  with_server(() => {
+    ann = sign_up("ann")
+    study = open_study(ann)
+    for label in ["john", "mary", "jack"] {
+      expect put_person(ann, study, label, []).status() == 204
+    }
+
+    (path, family) =
+      ("{study}/households/mill", `{"husband":"john","wife":"mary","children":["jack"]}`)
+    expect ann.put(path, family).status() == 204
+    expect ann.put(path, `{"husband":"john","wife":"john"}`).status() == 400
+    expect ann.put(path, `{"husband":"tom"}`).text_at("error") == "unknown_person"
+
+    kill()
+    start([])
+    expect ann.get("{study}/tree").json_at("households.mill") == family
+    expect [ann.delete(path).status(), ann.delete(path).status()] == [204, 404]
+  })
+}
+
+test "when two requests would close a loop between them, only one succeeds" with scenarios {
+  with_server(() => {
+    ann = sign_up("ann")
+    study = open_study(ann)
+    for label in ["a", "b"] { expect put_person(ann, study, label, []).status() == 204 }
+    halves = [`{"husband":"a","children":["b"]}`, `{"husband":"b","children":["a"]}`]
+    statuses = simulate(only: [], () => {
+      tasks.map_index(2, i => ann.put("{study}/households/{i}", halves[i]).status())
+    })
+
+    expect statuses.sorted() == [204, 409]
+  })
+}
+
 // This runs in two worlds, and Ann does her research in only one. Then Bo and a guest try every
 // route, and the test fails if they're sent anything different.
 test "nobody else can tell what Ann has done in a study that they share" with scenarios {
@@ -274,6 +309,7 @@ fn set_up_customer(name: Str) -> Customer {
   study = open_study(owner, json.object().put("title", name).put("searches_per_day", 2).finish())
   _ = search_volume(owner, study, 0)
   _ = put_person(owner, study, name, [])
+  _ = owner.put("{study}/households/{name}", json.object().put("husband", name).finish())
   Customer { people: [owner], leavers: [(spare, spare.new_request("POST", "/logout", ""))] }
 }
 

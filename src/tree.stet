@@ -1,21 +1,19 @@
-// A player's tree: the people into whom they've grouped their entries.
+// A player's tree: the people and households into which they've grouped their entries.
 import server/store
+import ./household { Household, Ranks }
+import ./label { Label }
 import ./records { EntryId }
 
-const label_characters = ascii_set("abcdefghijklmnopqrstuvwxyz0123456789-")
-
-// What the player calls a person, such as "john-the-smith".
-pub type Label = Text
-  where 1 <= it.size <= 40 and it.bytes.all(byte => label_characters.has(byte)),
-    "must be 1 to 40 lower-case letters, digits and hyphens"
-
-pub type Refusal = entry_taken(EntryId)
+pub type Refusal = entry_taken(EntryId) | unknown_person | already_a_child | own_ancestor
 
 // Each entry has one owner, so there's no way to write down a tree in which it has two.
 pub type Tree {
   pub readonly people: Set<Label> = Set(),
   pub readonly owners: Map<EntryId, Label> = Map(),
+  pub readonly households: Map<Label, Household> = Map(),
+  ranks: Ranks = Map(),
 }
+  claim every _, household in @households { household.is_ranked_by(@ranks) }
   claim every _, owner in @owners { @people.has(owner) }
 
 pub Tree is store.Row
@@ -44,13 +42,39 @@ pub fn Tree.put_person(edit self, label: Label, entries: [EntryId]) {
   for entry in entries { @owners[entry] = label }
 }
 
-// Their entries are free to be given to someone else.
+// They leave their households, and their entries are free to be given to someone else.
 pub fn Tree.remove_person(edit self, label: Label) {
   claim not @people.has(label)
   claim every entry, owner in old @owners { owner == label or @owners.get(entry) == owner }
 
   @owners.retain((_, owner) => owner != label)
   @people.retain(person => person != label)
+  for _, edit household in @households { household = household.without(label) }
+}
+
+// Adds a household, or replaces one that's there.
+pub fn Tree.put_household(edit self, label: Label, wanted: Household) {
+  claim if fails { identical(self, old self) }
+  claim if succeeds { @households.get(label) == wanted }
+  claim every other: Label {
+    other == label or @households.get(other) == (old @households).get(other)
+  }
+
+  if not wanted.members().all(member => @people.has(member)) { fail Refusal.unknown_person }
+
+  var households = copy @households
+  households[label] = wanted
+  children = households.values().flat_map(it => it.children)
+  if Set.of(children).size != children.size { fail Refusal.already_a_child }
+
+  @ranks = household.rank(households) else fail Refusal.own_ancestor
+  @households = households
+}
+
+pub fn Tree.remove_household(edit self, label: Label) {
+  claim not @households.has(label)
+
+  @households.retain((other, _) => other != label)
 }
 
 // Each person's entries. Replies, warnings and scores all start from this.
@@ -69,4 +93,29 @@ pub proof fn no_entry_has_two_people(tree: Tree, one: Label, other: Label, entry
   claim if tree.grouping().get(one) is some(ones) and tree.grouping().get(other) is some(others) {
     if ones.has(entry) and others.has(entry) { one == other }
   }
+}
+
+pub spec fn Tree.is_parent(self, parent: Label, child: Label) -> Bool {
+  any _, household in @households {
+    (household.husband == parent or household.wife == parent) and household.children.has(child)
+  }
+}
+
+// A line that runs from parent to child, however long, never comes back to where it began.
+pub proof fn nobody_is_their_own_ancestor(tree: Tree, line: [Label]) {
+  require line.size >= 2, every i in 1..line.size { tree.is_parent(line[i - 1], line[i]) }
+  claim line[0] != line[line.size - 1]
+
+  ranks_rise(tree, line, line.size - 1)
+}
+
+proof fn ranks_rise(tree: Tree, line: [Label], end: Int) {
+  require 1 <= end < line.size, every i in 1..line.size { tree.is_parent(line[i - 1], line[i]) }
+  claim tree.ranks.get(line[0]) is some(first)
+    and tree.ranks.get(line[end]) is some(last)
+    and first < last
+
+  prove tree.is_parent(line[end - 1], line[end])
+
+  if end > 1 { ranks_rise(tree, line, end - 1) }
 }

@@ -1,3 +1,5 @@
+import random
+
 test "an entry has to be freed before someone else can have it" {
   var tree = Tree()
   tree.put_person("john", [1, 2])
@@ -17,4 +19,72 @@ test "a person may have no entries yet" {
   var tree = Tree()
   tree.put_person("unknown-mother", [])
   expect tree.grouping()["unknown-mother"].is_empty()
+}
+
+fn tree_of(people: [Label]) -> Tree {
+  var tree = Tree()
+  for person in people { tree.put_person(person, []) }
+  tree
+}
+
+test "nobody can be their own parent, or their own ancestor through either side" {
+  var tree = tree_of(["a", "b", "c"])
+  expect tree.put_household("x", Household { wife: "a", children: ["a"] }) fails :own_ancestor
+  tree.put_household("x", Household { husband: "a", children: ["b"] })
+  tree.put_household("y", Household { wife: "b", children: ["c"] })
+  expect tree.put_household("z", Household { husband: "c", children: ["a"] }) fails :own_ancestor
+
+  // A household that's being replaced doesn't count against its replacement.
+  tree.put_household("x", Household { husband: "c", children: ["a"] })
+}
+
+test "a person who is removed leaves their households" {
+  var tree = tree_of(["a", "b", "c"])
+  tree.put_household("x", Household { husband: "a", wife: "b", children: ["c"] })
+  for person in ["a", "c"] { tree.remove_person(person) }
+  expect tree.households["x"] == Household { wife: "b" }
+  expect tree.put_household("y", Household { husband: "a" }) fails :unknown_person
+}
+
+// A plain model, which finds ancestors by walking up from each child.
+fn descends_from(households: [Household], person: Label, ancestor: Label, steps: Int) -> Bool {
+  steps > 0 and households.any(home => {
+    home.children.has(person) and [home.husband, home.wife].any(parent => {
+      parent is some(elder)
+        and (elder == ancestor or descends_from(households, elder, ancestor, steps - 1))
+    })
+  })
+}
+
+test "a household is refused only if it makes a loop or lists a child twice" {
+  people: List<Label> = ["a", "b", "c", "d", "e", "f"]
+  var rng = random.new(1), loops = 0
+  for _ in 0..300 {
+    var tree = tree_of(people), model = Map<Label, Household>()
+    for _ in 0..12 {
+      label = people[rng.below(5)]
+      couple = rng.sample(people, 2)
+      wanted = Household {
+        husband: if rng.chance(0.7) { couple[0] } else { none },
+        wife: if rng.chance(0.7) { couple[1] } else { none },
+        children: List.filled_by(rng.below(3), _ => people[rng.below(6)]),
+      }
+
+      homes =
+        model.filter_map((key, home) => if key == label { none } else { some(home) }) + [wanted]
+      if people.any(person => homes.sum(home => home.children.count(it => it == person)) > 1) {
+        expect tree.put_household(label, wanted) fails :already_a_child
+      } else if people.any(person => descends_from(homes, person, person, 6)) {
+        expect tree.put_household(label, wanted) fails :own_ancestor
+        loops += 1
+      } else {
+        tree.put_household(label, wanted)
+        model[label] = wanted
+      }
+
+      expect tree.households == model
+    }
+  }
+
+  expect loops > 300
 }

@@ -3,22 +3,25 @@ import json { Json }
 import server/http { Request, Response, SignedIn }
 import server/verbs { Verbs }
 import ./access
+import ./household { Household }
+import ./label { Label }
 import ./records { EntryId }
 import ./state { database }
-import ./tree { Label }
 
 pub fn add_routes(edit router: http.Router<Text>) {
   router.read("GET /studies/:id/tree", show)
   router.write("PUT /studies/:id/people/:label", put_person)
   router.write("DELETE /studies/:id/people/:label", remove_person)
+  router.write("PUT /studies/:id/households/:label", put_household)
+  router.write("DELETE /studies/:id/households/:label", remove_household)
 }
 
-data TreeView is Json { people: Map<Label, List<EntryId>> }
+data TreeView is Json { people: Map<Label, List<EntryId>>, households: Map<Label, Household> }
 
 fn show(caller: SignedIn<Text>, request: Request, id: Str) -> TreeView {
   database.read(request, state => {
     desk = access.desk_of(state, access.viewer_for(caller), id)
-    TreeView { people: desk.tree.grouping() }
+    TreeView { people: desk.tree.grouping(), households: desk.tree.households }
   })
 }
 
@@ -41,6 +44,26 @@ fn put_person(
 fn remove_person(caller: SignedIn<Text>, request: Request, id: Str, label: Label) -> Response {
   database.write(request, caller, (state, tx) => {
     access.edit_desk(edit state, tx, id, desk => desk.remove_person(label))
+    http.empty(204)
+  })
+}
+
+fn put_household(
+  caller: SignedIn<Text>,
+  request: Request,
+  id: Str,
+  label: Label,
+  household: Household,
+) -> Response {
+  database.write(request, caller, (state, tx) => {
+    access.edit_desk(edit state, tx, id, desk => desk.put_household(label, household))
+    http.empty(204)
+  })
+}
+
+fn remove_household(caller: SignedIn<Text>, request: Request, id: Str, label: Label) -> Response {
+  database.write(request, caller, (state, tx) => {
+    access.edit_desk(edit state, tx, id, desk => desk.remove_household(label))
     http.empty(204)
   })
 }
