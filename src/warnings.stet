@@ -1,0 +1,166 @@
+// Finds the impossible lives in a tree. It's given only the records that the player holds.
+import json { Json }
+import ./household { Household }
+import ./label { Label }
+import ./life { Clue, Life, Mention, oldest_father, oldest_mother, youngest_parent }
+import ./names { Sex }
+import ./records { EntryId, Record, Role }
+import ./tree { Tree }
+
+pub type Kind =
+  | two_baptisms
+  | two_burials
+  | twice_in_a_record
+  | twice_in_a_census
+  | mixed_sexes
+  | no_year_of_birth
+  | alive_after_burial
+  | wrong_sex
+  | lives_never_met
+  | parent_too_young
+  | parent_too_old
+  | born_after_burial
+
+// `entries` is the evidence.
+pub data Warning { kind: Kind, people: List<Label>, entries: List<EntryId>, message: Text }
+pub Warning is Json
+
+type Review { lives: Map<Label, Life> = Map(), warnings: List<Warning> = [] }
+
+pub fn find(tree: Tree, held: [Record]) -> List<Warning> {
+  mentions = life.mentions_in(held)
+  var review = Review {}
+  for label, entries in tree.grouping() {
+    own = entries.map(entry => mentions.get(entry) else panic("a tree has only held entries"))
+    known = Life.from_mentions(own) else continue
+    review.check_entries(label, own)
+    review.check_dates(label, known)
+    review.lives[label] = known
+  }
+
+  for _, household in tree.households { review.check_household(household) }
+  review.warnings
+}
+
+fn Review.warn(edit self, kind: Kind, people: [Label], entries: [EntryId], message: Str) {
+  @warnings.push(Warning { kind, people: copy people, entries: Set.of(entries).keys(), message })
+}
+
+// The first two entries that have the same key. Those whose key is none are left out.
+fn first_clash(mentions: [Mention], key: fn(Mention) -> Int?) -> List<EntryId>? {
+  var seen = Map<Int, EntryId>()
+  for mention in mentions {
+    shared = key(mention) else continue
+    if seen.get(shared) is some(earlier) { return [earlier, mention.entry.id] }
+    seen[shared] = mention.entry.id
+  }
+
+  none
+}
+
+fn entries_as(mentions: [Mention], role: Role) -> List<EntryId> {
+  mentions.filter(it => it.entry.role == role).map(it => it.entry.id)
+}
+
+fn first_of_sex(mentions: [Mention], sex: Sex) -> EntryId? {
+  mentions.first_where(it => it.entry.sex == sex)?.entry.id
+}
+
+fn Review.check_entries(edit self, label: Label, mentions: [Mention]) {
+  baptisms = entries_as(mentions, :infant)
+  if baptisms.size > 1 {
+    @warn(:two_baptisms, [label], baptisms, "{label} is baptized more than once.")
+  }
+
+  burials = entries_as(mentions, :deceased)
+  if burials.size > 1 {
+    @warn(:two_burials, [label], burials, "{label} is buried more than once.")
+  }
+
+  if first_clash(mentions, it => it.record) is some(pair) {
+    @warn(:twice_in_a_record, [label], pair, "{label} is two people in one record.")
+  }
+
+  if first_clash(mentions, it => if it.is_census { it.year } else { none }) is some(pair) {
+    @warn(:twice_in_a_census, [label], pair, "{label} is counted twice in one census.")
+  }
+
+  if first_of_sex(mentions, :male) is some(man) and first_of_sex(mentions, :female) is some(woman) {
+    @warn(:mixed_sexes, [label], [man, woman], "{label} is both male and female.")
+  }
+}
+
+fn Review.check_dates(edit self, label: Label, known: Life) {
+  (earliest, latest) = (known.earliest_birth, known.latest_birth)
+  if earliest.year > latest.year {
+    message = "{label} was born by {latest.year}, yet not before {earliest.year}."
+    @warn(:no_year_of_birth, [label], [latest.entry, earliest.entry], message)
+  }
+
+  if known.burial is some(burial)
+      and known.last_seen_alive is some(seen)
+      and seen.year > burial.year {
+    message = "{label} was buried in {burial.year}, yet is alive in {seen.year}."
+    @warn(:alive_after_burial, [label], [burial.entry, seen.entry], message)
+  }
+}
+
+fn Review.check_household(edit self, household: Household) {
+  for (place, sex) in [(household.husband, Sex.male), (household.wife, Sex.female)] {
+    parent = place else continue
+    @check_sex(parent, sex)
+    for child in household.children { @check_parent(parent, sex, child) }
+  }
+
+  if household.husband is some(husband) and household.wife is some(wife) {
+    @check_couple(husband, wife)
+    @check_couple(wife, husband)
+  }
+}
+
+fn Review.check_sex(edit self, spouse: Label, sex: Sex) {
+  known = @lives.get(spouse) else return
+  (opposite, place) = if sex is :male { (Sex.female, "husband") } else { (Sex.male, "wife") }
+  if first_of_sex(known.mentions, opposite) is some(entry) {
+    @warn(:wrong_sex, [spouse], [entry], "{spouse} is {opposite.name}, yet is a {place}.")
+  }
+}
+
+fn Review.check_couple(edit self, first: Label, second: Label) {
+  burial = @lives.get(first)?.burial else return
+  birth = @lives.get(second)?.earliest_birth else return
+  if burial.year < birth.year + youngest_parent {
+    message = "{first} was buried in {burial.year}, before {second} was old enough to marry."
+    @warn(:lives_never_met, [first, second], [burial.entry, birth.entry], message)
+  }
+}
+
+fn Review.check_parent(edit self, parent: Label, sex: Sex, child: Label) {
+  (elder_earliest, elder_latest) = @birth_of(parent) else return
+  (earliest, latest) = @birth_of(child) else return
+  pair: List<Label> = [parent, child]
+
+  if latest.year - elder_earliest.year < youngest_parent {
+    message = "{parent} wasn't yet {youngest_parent} when {child} was born."
+    @warn(:parent_too_young, pair, [elder_earliest.entry, latest.entry], message)
+  }
+
+  oldest = if sex is :male { oldest_father } else { oldest_mother }
+  if earliest.year - elder_latest.year > oldest {
+    message = "{parent} was over {oldest} when {child} was born."
+    @warn(:parent_too_old, pair, [elder_latest.entry, earliest.entry], message)
+  }
+
+  // A child may be born in the year after their father's death.
+  grace = if sex is :male { 1 } else { 0 }
+  if @lives.get(parent)?.burial is some(burial) and earliest.year > burial.year + grace {
+    message = "{parent} was buried in {burial.year}, too early to be a parent of {child}."
+    @warn(:born_after_burial, pair, [burial.entry, earliest.entry], message)
+  }
+}
+
+// The earliest and the latest that it can have been.
+fn Review.birth_of(self, person: Label) -> (Clue, Clue)? {
+  known = try @lives.get(person)
+  (known.earliest_birth, known.latest_birth)
+}
