@@ -7,6 +7,7 @@ import ./notebook { Notebook, Search }
 import ./records { EntryId }
 import ./search { Query }
 import ./tree { Refusal, Tree }
+import ./warnings { Warning }
 
 // These are far more than any family needs.
 const most_people = 3_000
@@ -60,6 +61,17 @@ pub fn Desk.put_household(edit self, label: Label, household: Household) {
 pub fn Desk.remove_household(edit self, label: Label) {
   if not @tree.households.has(label) { fail error.not_found() }
   @tree.remove_household(label)
+}
+
+pub fn Desk.warnings(self, archive: Archive) -> List<Warning> {
+  warnings.find(@tree, @notebook.held(archive.records))
+}
+
+// Two archives may differ in any way but in the records that the player has found.
+pub proof fn warnings_use_only_held_records(desk: Desk, one: Archive, other: Archive) {
+  require one.records.filter(record => desk.notebook.has_found(record.id))
+    == other.records.filter(record => desk.notebook.has_found(record.id))
+  claim desk.warnings(one) == desk.warnings(other)
 }
 
 fn explain(refusal: Refusal) -> error.Error {

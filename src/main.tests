@@ -287,6 +287,22 @@ test "when two requests would close a loop between them, only one succeeds" with
   })
 }
 
+test "an impossible life is saved with a warning, which goes once it's mended" with scenarios {
+  with_server(() => {
+    ann = sign_up("ann")
+    study = open_study(ann, generous)
+    baptism = find_baptism(ann, study)
+    (infant, father) = (baptism.entries[0].id, baptism.entries[1].id)
+    expect put_person(ann, study, "john", [infant, father]).status() == 204
+    warned = ann.get("{study}/warnings")
+    expect warned.text_at("warnings.0.kind") == "twice_in_a_record"
+    expect warned.json_at("warnings.0.entries") == "[{infant},{father}]"
+
+    expect put_person(ann, study, "john", [father]).status() == 204
+    expect ann.get("{study}/warnings").json_at("warnings") == "[]"
+  })
+}
+
 // This runs in two worlds, and Ann does her research in only one. Then Bo and a guest try every
 // route, and the test fails if they're sent anything different.
 test "nobody else can tell what Ann has done in a study that they share" with scenarios {

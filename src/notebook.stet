@@ -33,11 +33,13 @@ pub fn Notebook.add(edit self, search: Search) -> Bool {
   true
 }
 
+pub spec fn Notebook.has_found(self, record: RecordId) -> Bool {
+  any search in @searches { search.found.has(record) }
+}
+
 // Picks out the records that some search has found, from all of those in the archive.
 pub fn Notebook.held(self, records: [Record]) -> List<Record> {
-  claim every record in result {
-    any search in @searches { search.found.has(record.id) }
-  }
+  claim result == records.filter(record => @has_found(record.id))
 
   found = Set.of(@searches.flat_map(search => search.found))
   records.filter(record => found.has(record.id))

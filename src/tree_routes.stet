@@ -7,9 +7,11 @@ import ./household { Household }
 import ./label { Label }
 import ./records { EntryId }
 import ./state { database }
+import ./warnings { Warning }
 
 pub fn add_routes(edit router: http.Router<Text>) {
   router.read("GET /studies/:id/tree", show)
+  router.read("GET /studies/:id/warnings", list_warnings)
   router.write("PUT /studies/:id/people/:label", put_person)
   router.write("DELETE /studies/:id/people/:label", remove_person)
   router.write("PUT /studies/:id/households/:label", put_household)
@@ -22,6 +24,15 @@ fn show(caller: SignedIn<Text>, request: Request, id: Str) -> TreeView {
   database.read(request, state => {
     desk = access.desk_of(state, access.viewer_for(caller), id)
     TreeView { people: desk.tree.grouping(), households: desk.tree.households }
+  })
+}
+
+data WarningList is Json { warnings: List<Warning> }
+
+fn list_warnings(caller: SignedIn<Text>, request: Request, id: Str) -> WarningList {
+  database.read(request, state => {
+    desk = access.desk_of(state, access.viewer_for(caller), id)
+    WarningList { warnings: desk.warnings(state.archive_of(id)) }
   })
 }
 
