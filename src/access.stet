@@ -26,8 +26,7 @@ pub fn writer_for(tx: Tx) -> Viewer {
 // The viewer's own desk in a study.
 pub fn desk_of(state: State, viewer: Viewer, study_id: Str) -> Desk {
   if not state.studies.has(study_id) { fail error.not_found() }
-  stored = state.desks.get((study_id, viewer.reader.owner))
-    else fail error.forbidden("Join this study first.", code: "not_joined")
+  stored = state.desks.get((study_id, viewer.reader.owner)) else fail not_joined()
   stored.read(viewer.reader) else panic("a desk is stored under its owner's id")
 }
 
@@ -35,6 +34,27 @@ pub fn permit_play(state: State, tx: Tx, study_id: Str) {
   if not error.found(state.studies.get(study_id)).is_open(tx.now) {
     fail error.conflict("This study has closed.", code: "closed")
   }
+}
+
+pub fn permit_early_close(state: State, tx: Tx, study_id: Str) {
+  if error.found(state.studies.get(study_id)).convener != tx.user_id {
+    fail error.forbidden("Only its convener can close a study.", code: "not_convener")
+  }
+}
+
+// While a study is open, a player could leave and join again to get more searches.
+pub fn permit_leaving(state: State, tx: Tx, study_id: Str) {
+  study = error.found(state.studies.get(study_id))
+  if not study.players.has(tx.user_id) { fail not_joined() }
+  if not study.is_closed { fail still_open() }
+}
+
+fn not_joined() -> error.Error {
+  error.forbidden("You aren't in this study.", code: "not_joined")
+}
+
+fn still_open() -> error.Error {
+  error.conflict("This study is still open.", code: "still_open")
 }
 
 // Changes the writer's own desk, as long as the study is open.

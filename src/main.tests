@@ -3,7 +3,9 @@ import json
 import tasks
 import server/access_test { Customer }
 import server/request_search
-import server/scenarios { Reply, TestClient, anonymous, as_user, day, kill, start, wait }
+import server/scenarios {
+  Reply, TestClient, anonymous, as_user, day, kill, move_clock, start, wait,
+}
 import server/two_worlds
 import ./archive { Volume }
 import ./records { EntryId, Record }
@@ -300,6 +302,49 @@ test "an impossible life is saved with a warning, which goes once it's mended" w
 
     expect put_person(ann, study, "john", [father]).status() == 204
     expect ann.get("{study}/warnings").json_at("warnings") == "[]"
+  })
+}
+
+test "a study closes on time, even across a restart, and stays closed if the clock goes back"
+    with scenarios {
+  with_server(() => {
+    ann = sign_up("ann")
+    study = open_study(ann, `{"title":"Autumn","days":1}`)
+    wait(day - 1m)
+    expect put_person(ann, study, "john", []).status() == 204
+    expect ann.get(study).json_at("is_closed") == "false"
+
+    kill()
+    wait(2m)
+    start([])
+    wait(1m)
+    expect ann.get(study).json_at("is_closed") == "true"
+
+    move_clock(-2h)
+    expect put_person(ann, study, "mary", []).text_at("error") == "closed"
+    expect ann.delete("{study}/people/john").text_at("error") == "closed"
+  })
+}
+
+test "only the convener can close a study early, and players can leave only after the close"
+    with scenarios {
+  with_server(() => {
+    (ann, bo) = (sign_up("ann"), sign_up("bo"))
+    study = open_study(ann)
+    expect bo.post("{study}/players", "").status() == 200
+    expect bo.post("{study}/close", "").text_at("error") == "not_convener"
+    expect bo.delete("{study}/players/me").text_at("error") == "still_open"
+
+    closed_at = ann.post("{study}/close", "").text_at("closes_at")
+    wait(1h)
+    expect closed_at.starts_with("2027-03-01")
+    expect ann.post("{study}/close", "").text_at("closes_at") == closed_at
+    expect put_person(bo, study, "john", []).text_at("error") == "closed"
+
+    expect bo.delete("{study}/players/me").status() == 204
+    expect bo.get("{study}/tree").text_at("error") == "not_joined"
+    expect ann.delete("{study}/players/me").status() == 204
+    expect ann.get(study).status() == 404
   })
 }
 

@@ -9,11 +9,12 @@ import ./desk { Desk }
 import ./notebook { Notebook }
 import ./study { Study }
 
-pub data StudyIndexes { player: store.Index<Text> }
+pub data StudyIndexes { player: store.Index<Text>, closes: store.Due }
 
 pub StudyIndexes is store.Indexes<Text, Study> {
   fn add_keys(edit self, _id: Text, study: Study) {
     for id, _ in study.players { @player.add(id) }
+    if not study.is_closed { @closes.add(study.closes_at) }
   }
 }
 
@@ -98,6 +99,12 @@ pub State is saved_state.Stored {
     })
 
     tx.guard_rule("no desk changes after the close", only_while_open)
+
+    stays_closed = studies.all_changes(before.studies, (_, was, now) => {
+      was?.is_closed != true or now?.is_closed != false
+    })
+
+    tx.guard_rule("a closed study never reopens", stays_closed)
 
     // A request may break these, so they have messages, and get 409.
     has_room = studies.all_new_values(before.studies, it => it.players.size, size => size <= 100)

@@ -97,3 +97,11 @@ test "no desk changes after the close, though one may be deleted" {
   expect not is_allowed(before, "ann", state => state.desks.put(("s", "ann"), changed))
   expect is_allowed(before, "ann", state => state.desks.remove(("s", "ann")))
 }
+
+test "a closed study never reopens" {
+  var before = State {}
+  before.studies.insert("s", Study { ..study_by("ann"), is_closed: true })
+  expect not is_allowed(before, "ann", state => state.studies.put("s", study_by("ann")))
+  expect not is_allowed(before, "ann", state => state.desks.insert(("s", "ann"), desk_for("ann")))
+  expect is_allowed(before, "ann", state => state.studies.remove("s"))
+}

@@ -1,8 +1,11 @@
-// The routes for opening, finding and joining studies. What they show is open to every member.
+// The routes for opening, finding, joining and closing studies. Every member may see what they
+// show.
 import error
 import json { Json }
 import server/http { Created, Reply, Request, Response, SignedIn }
+import server/jobs
 import server/private_rows { Private }
+import server/saved_state { Tx }
 import server/verbs { Verbs }
 import ./access
 import ./archive { Volume }
@@ -15,6 +18,9 @@ pub fn add_routes(edit router: http.Router<Text>) {
   router.read("GET /studies/:id", show)
   router.write("POST /studies/:id/players", join)
   router.read("GET /studies/:id/catalog", catalog)
+  router.write("POST /studies/:id/close", close_early)
+  router.write("DELETE /studies/:id/players/me", leave)
+  router.background(() => jobs.when_due(database, it => it.studies.times(by => by.closes), close))
 }
 
 data StudyView is Json {
@@ -22,6 +28,7 @@ data StudyView is Json {
   title: Text,
   searches_per_day: Int,
   closes_at: Moment,
+  is_closed: Bool,
   players: List<Text>,
 }
 
@@ -31,6 +38,7 @@ fn view(id: Str, study: Study) -> StudyView {
     title: study.title,
     searches_per_day: study.searches_per_day,
     closes_at: study.closes_at,
+    is_closed: study.is_closed,
     players: study.players.values(),
   }
 }
@@ -87,6 +95,27 @@ fn join(caller: SignedIn<Text>, request: Request, id: Str) -> Response {
     access.permit_play(state, tx, id)
     state.enroll(tx, id)
     http.json_of(200, view_of(state, id))
+  })
+}
+
+fn close(edit state: State, edit tx: Tx, id: Str) {
+  tx.allow_when_full()
+  _ = state.studies.update(id, study => study.close(tx.now))
+}
+
+fn close_early(caller: SignedIn<Text>, request: Request, id: Str) -> Response {
+  database.write(request, caller, (state, tx) => {
+    access.permit_early_close(state, tx, id)
+    close(edit state, edit tx, id)
+    http.json_of(200, view_of(state, id))
+  })
+}
+
+fn leave(caller: SignedIn<Text>, request: Request, id: Str) -> Response {
+  database.write(request, caller, (state, tx) => {
+    access.permit_leaving(state, tx, id)
+    state.withdraw(id, tx.user_id)
+    http.empty(204)
   })
 }
 
