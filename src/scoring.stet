@@ -1,0 +1,135 @@
+// Scores a tree against the family that really generated the records.
+import json { Json }
+import ./archive { AnswerKey, Archive }
+import ./family { PersonId }
+import ./label { Label }
+import ./records { EntryId }
+import ./relationships { Attested, Bond, Relationship, attested }
+import ./tree { Tree }
+
+const points_per_relationship = 2
+
+// Who a person in the tree really is. If several are the same real person, then all but the one
+// with the most of that person's entries are duplicates.
+pub data Identity {
+  person: PersonId,
+  own_entries: Int,
+  misplaced: List<EntryId>,
+  is_duplicate: Bool = false,
+}
+
+// A relationship as the player drew it.
+pub data Link { first: Label, bond: Bond, second: Label }
+
+pub data Score {
+  identities: Map<Label, Identity>,
+  possible_joins: Int,
+
+  // Between them, these two are all that the score demands.
+  found: List<Attested>,
+  missed: List<Attested>,
+
+  wrong: List<Link>,
+}
+
+pub Score is Json
+
+// Bringing n entries of one real person together is n - 1 joins.
+pub fn Score.joins(self) -> Int { @identities.values().sum(it => it.own_entries - 1) }
+
+pub fn Score.points(self) -> Int {
+  misplaced = @identities.values().sum(it => it.misplaced.size)
+  @joins() - misplaced + points_per_relationship * (@found.size - @wrong.size)
+}
+
+pub fn Score.possible_points(self) -> Int {
+  @possible_joins + points_per_relationship * (@found.size + @missed.size)
+}
+
+pub fn score(tree: Tree, archive: Archive, key: AnswerKey) -> Score {
+  // Whatever is demanded, a record in the archive states it.
+  claim every each in result.found { each.is_stated_in(archive.records, key.subjects) }
+  claim every each in result.missed { each.is_stated_in(archive.records, key.subjects) }
+
+  // A true relationship is never counted as wrong, even if no record of it survived.
+  claim every link in result.wrong { is_false(link, result.identities, key) }
+
+  identities = identify(tree, key.subjects)
+  links = links_in(tree)
+
+  // Otherwise, copying each record into the tree without sorting anyone out would find them all.
+  drawn = Set.of(
+    links
+      .filter(
+        link => [link.first, link.second].all(it => identities.get(it)?.is_duplicate == false)
+      )
+      .filter_map(link => meaning_of(link, identities))
+  )
+
+  demanded = attested(archive.records, key.subjects)
+  Score {
+    identities,
+    possible_joins: key.subjects.size - Set.of(key.subjects).size,
+    found: demanded.filter(it => drawn.has(it.relationship)),
+    missed: demanded.filter(it => not drawn.has(it.relationship)),
+    wrong: links.filter(link => meaning_of(link, identities)?.is_true_of(key.family) == false),
+  }
+}
+
+spec fn is_false(link: Link, identities: Map<Label, Identity>, key: AnswerKey) -> Bool {
+  first = identities.get(link.first)?.person else return false
+  second_id = identities.get(link.second)?.person else return false
+  second = key.family.people.get(second_id) else return false
+  match link.bond {
+    :parent_of => second.father != first and second.mother != first
+    :husband_of => not second.spouses.has(first)
+  }
+}
+
+// Returns none if either person has no entries, and so could be anyone.
+fn meaning_of(link: Link, identities: Map<Label, Identity>) -> Relationship? {
+  first = try identities.get(link.first)
+  second = try identities.get(link.second)
+  Relationship { first: first.person, bond: link.bond, second: second.person }
+}
+
+// Takes each person to be whoever most of their entries are about. The earlier one wins any tie.
+fn identify(tree: Tree, subjects: [PersonId]) -> Map<Label, Identity> {
+  var identities = Map<Label, Identity>(), principals = Map<PersonId, Label>()
+  for label, entries in tree.grouping() {
+    var tally = Map<PersonId, Int>()
+    for entry in entries { tally.increment(subjects[entry]) }
+    likeliest = tally.entry_list().min_by(it => -it.value) else continue
+    (person, own_entries) = (likeliest.key, likeliest.value)
+
+    misplaced = entries.filter(entry => subjects[entry] != person)
+    identities[label] = Identity { person, own_entries, misplaced }
+    if principals.get(person) is some(rival) and identities[rival].own_entries >= own_entries {
+      continue
+    }
+
+    principals[person] = label
+  }
+
+  for label, edit identity in identities {
+    identity.is_duplicate = principals[identity.person] != label
+  }
+
+  identities
+}
+
+// Each link is listed once, even if two households have the same couple.
+fn links_in(tree: Tree) -> List<Link> {
+  var links = Set<Link>()
+  for _, household in tree.households {
+    if household.husband is some(first) and household.wife is some(second) {
+      links.add(Link { first, bond: :husband_of, second })
+    }
+
+    for first in household.parents() {
+      for second in household.children { links.add(Link { first, bond: :parent_of, second }) }
+    }
+  }
+
+  links.keys()
+}

@@ -1,0 +1,131 @@
+import ./archive { Volume }
+import ./family { Family, Person }
+import ./fixtures { label_of, true_tree }
+import ./household { Household }
+import ./records { Entry, Record, Role }
+import ./names
+
+// John (0) and Mary (1) had two sons (2 and 3), and there's another John (4). No record names the
+// second son's mother.
+fn sample() -> (Archive, AnswerKey) {
+  john = Person { forename: :john, surname: "Q.", born: 1700 }
+  son = Person { ..john, father: 0, mother: 1 }
+  people: List<Person> = [
+    Person { ..john, spouses: [1] },
+    Person { ..john, forename: :mary, spouses: [0] },
+    son,
+    son,
+    john,
+  ]
+  records: List<Record> = [
+    record_of(0, [(0, :infant), (1, :father), (2, :mother)]),
+    record_of(1, [(3, :infant), (4, :father)]),
+    record_of(2, [(5, :deceased)]),
+    record_of(3, [(6, :deceased)]),
+  ]
+  volume = Volume { register: :baptisms, parish: :aldwick, from: 1700, to: 1724, survives: true }
+  key = AnswerKey { family: Family { surname: "Q.", people }, subjects: [2, 0, 1, 3, 0, 0, 4] }
+  (Archive { surname: "Q.", volumes: [volume], records }, key)
+}
+
+fn record_of(id: Int, roles: [(EntryId, Role)]) -> Record {
+  entries =
+    roles.map(((entry, role)) => Entry { id: entry, role, forename: "", surname: "", sex: :male })
+  Record { id, register: :baptisms, parish: :aldwick, year: 1724, entries }
+}
+
+// Scores the sample's people, but with these entries for John and his namesake.
+fn score_with(john: [EntryId], namesake: [EntryId], households: [Household]) -> Score {
+  var tree = Tree()
+  tree.put_person("john", john)
+  tree.put_person("namesake", namesake)
+  tree.put_person("mary", [2])
+  tree.put_person("elder", [0])
+  tree.put_person("younger", [3])
+  for at, household in households { tree.put_household("h{at}", household) }
+  (shelves, key) = sample()
+  score(tree, shelves, key)
+}
+
+fn whole_family() -> Household {
+  Household { husband: "john", wife: "mary", children: ["elder", "younger"] }
+}
+
+test "a relationship that has no record is neither demanded nor held against a player" {
+  guessed = score_with([1, 4, 5], [6], [whole_family()])
+  expect guessed.points() == 10 and guessed.possible_points() == 10
+
+  cautious = score_with(
+    [1, 4, 5],
+    [6],
+    [
+      Household { husband: "john", wife: "mary", children: ["elder"] },
+      Household { husband: "john", children: ["younger"] },
+    ],
+  )
+  expect cautious.points() == 10 and cautious.missed.is_empty()
+}
+
+test "a missed relationship comes with a record that states it" {
+  scored = score_with([1, 4, 5], [6], [Household { ..whole_family(), children: ["elder"] }])
+  relationship = Relationship { first: 0, bond: :parent_of, second: 3 }
+  expect scored.missed == [Attested { relationship, record: 1 }] and scored.points() == 8
+}
+
+test "a misplaced entry costs a point, and a false relationship costs two" {
+  lumped = score_with([1, 4, 5, 6], [], [whole_family()])
+  expect lumped.identities["john"].misplaced == [6] and lumped.points() == 9
+
+  bigamy = Household { husband: "namesake", wife: "mary" }
+  mistaken = score_with([1, 4, 5], [6], [whole_family(), bigamy, bigamy])
+  expect mistaken.wrong == [Link { first: "namesake", bond: :husband_of, second: "mary" }]
+  expect mistaken.points() == 8
+}
+
+test "a duplicate's links, and those of someone with no entries, earn and cost nothing" {
+  split = score_with([1], [4, 5], [whole_family()])
+  expect split.identities["john"].is_duplicate and not split.identities["namesake"].is_duplicate
+  expect split.wrong.is_empty() and split.found.size == 1 and split.points() == 3
+
+  blank = score_with([], [6], [whole_family()])
+  expect blank.wrong.is_empty() and blank.points() == 2
+}
+
+test "the real family gets full marks, and an empty tree gets none" {
+  for seed in 0..10 {
+    (shelves, key) = archive.generate(u64(seed))
+    perfect = score(true_tree(key, shelves.records), shelves, key)
+    expect perfect.points() == perfect.possible_points() and perfect.missed.is_empty()
+
+    empty = score(Tree(), shelves, key)
+    expect empty.points() == 0 and empty.possible_points() == perfect.possible_points()
+  }
+}
+
+test "it doesn't pay to lump namesakes together, or to copy out records without sorting them" {
+  (shelves, key) = archive.generate(1)
+  var lumped = Tree(), copied = Tree()
+  entries = shelves.records.flat_map(record => record.entries.map(entry => entry.id))
+  for name in names.Forename.all {
+    lumped.put_person(
+      name.name,
+      entries.filter(it => key.family.people[key.subjects[it]].forename == name),
+    )
+  }
+
+  expect score(lumped, shelves, key).points() < 0
+
+  for record in shelves.records {
+    for entry in record.entries { copied.put_person(label_of(entry.id), [entry.id]) }
+    if record.register is not :baptisms { continue }
+    labels = record.entries.map(entry => label_of(entry.id))
+    copied.put_household(labels[0], Household {
+      husband: labels[1],
+      wife: labels.get(2),
+      children: [labels[0]],
+    })
+  }
+
+  scored = score(copied, shelves, key)
+  expect scored.points() < scored.possible_points() / 10
+}
