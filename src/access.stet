@@ -4,7 +4,9 @@ import error
 import server/http
 import server/private_rows { Private, Reader }
 import server/saved_state { Tx }
+import ./archive { AnswerKey }
 import ./desk { Desk }
+import ./scoring
 import ./state { State }
 
 // Who is asking. The field is private, so that handlers can't read a row themselves.
@@ -28,6 +30,30 @@ pub fn desk_of(state: State, viewer: Viewer, study_id: Str) -> Desk {
   if not state.studies.has(study_id) { fail error.not_found() }
   stored = state.desks.get((study_id, viewer.reader.owner)) else fail not_joined()
   stored.read(viewer.reader) else panic("a desk is stored under its owner's id")
+}
+
+// Anyone may see the answers once the close is saved, and nobody may before.
+pub fn answer_key(state: State, study_id: Str) -> Frozen<AnswerKey> {
+  claim if succeeds {
+    state.studies.row(study_id) is some(study) and study.is_closed
+  }
+
+  if not error.found(state.studies.get(study_id)).is_closed { fail still_open() }
+  stored = state.answer_keys.get(study_id) else panic("every study has answers")
+  stored.read(private_rows.read_as(study_id)) else panic("a study owns its answers")
+}
+
+// Each player's name and points. That's all that anyone else ever learns of their desk.
+pub fn final_points(state: State, study_id: Str) -> List<(Text, Int)> {
+  claim if succeeds {
+    state.studies.row(study_id) is some(study) and study.is_closed
+  }
+
+  (key, archive) = (answer_key(state, study_id), state.archive_of(study_id))
+  error.found(state.studies.get(study_id)).players.map((player, name) => {
+    desk = desk_of(state, Viewer { reader: private_rows.read_as(player) }, study_id)
+    (copy name, scoring.score(desk.tree, archive, key).points())
+  })
 }
 
 pub fn permit_play(state: State, tx: Tx, study_id: Str) {

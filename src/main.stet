@@ -12,20 +12,27 @@ import server/private_rows
 import server/saved_state
 import ./access
 import ./accounts
+import ./result_routes
 import ./search_routes
 import ./state { database }
 import ./study_routes
 import ./tree_routes
 
-// A desk can only be read for its owner, once they've signed in or in a change that's made for
-// them. That takes this claim and those in access.stet.
-claim never uses private_rows.read_as except [access.viewer_for, access.writer_for]
+// Until a study's close, nothing can read its answers, and a desk can only be read for its owner.
+// That takes this claim and those in access.stet.
+claim never uses private_rows.read_as except [
+  access.viewer_for,
+  access.writer_for,
+  access.answer_key,
+  access.final_points,
+]
 
 fn add_routes(edit router: http.Router<Text>) {
   accounts.add_routes(edit router)
   study_routes.add_routes(edit router)
   search_routes.add_routes(edit router)
   tree_routes.add_routes(edit router)
+  result_routes.add_routes(edit router)
   router.health("/healthz", () => true)
 }
 

@@ -203,14 +203,19 @@ fn records_of(player: TestClient, study: Str) -> List<Record> {
     else panic("it lists records")
 }
 
-// Searches until the player holds a baptism, and returns it.
+// Searches the index for a century of Johns, and returns the first one's baptism. The requests are
+// the same for any archive, as the access test needs.
 fn find_baptism(player: TestClient, study: Str) -> Record {
-  for query in queries(player, study) {
-    expect player.post("{study}/searches", query).status() == 200
-    if records_of(player, study).first() is some(record) { return record }
+  for from in [1700, 1725, 1750, 1775] {
+    query = json.object()
+      .put("register", "baptisms")
+      .put("forename", "john")
+      .put("from", from)
+      .put("to", from + 24)
+    _ = player.post("{study}/searches", query.finish())
   }
 
-  panic("some baptism survives")
+  records_of(player, study).first() else panic("some John's baptism survives")
 }
 
 const generous = `{"title":"Autumn","searches_per_day":20}`
@@ -348,6 +353,39 @@ test "only the convener can close a study early, and players can leave only afte
   })
 }
 
+test "the answers and the scores come out at the close, and not before" with scenarios {
+  with_server(() => {
+    (ann, bo, cy, di) = (sign_up("ann"), sign_up("bo"), sign_up("cy"), sign_up("di"))
+    study = open_study(ann, generous)
+    for player in [bo, cy] { expect player.post("{study}/players", "").status() == 200 }
+
+    baptism = find_baptism(bo, study)
+    (infant, father) = (baptism.entries[0].id, baptism.entries[1].id)
+    expect put_person(bo, study, "child", [infant]).status() == 204
+    expect put_person(bo, study, "father", [father]).status() == 204
+    expect bo.put("{study}/households/h", `{"husband":"father","children":["child"]}`).status()
+      == 204
+
+    for page in ["standings", "score", "family"] {
+      expect ann.get("{study}/{page}").text_at("error") == "still_open"
+    }
+
+    expect ann.post("{study}/close", "").status() == 200
+    expect di.get("{study}/standings").json_at("standings")
+      == `[{"place":1,"player":"bo","points":2},`
+        + `{"place":2,"player":"ann","points":0},`
+        + `{"place":2,"player":"cy","points":0}]`
+    expect di.get("{study}/score").text_at("error") == "not_joined"
+
+    (score, family) = (bo.get("{study}/score"), bo.get("{study}/family"))
+    expect score.int_at("points") == 2 and score.int_at("found.size") == 1
+    child = "people.{score.int_at("identities.child.person")}"
+    expect family.int_at("{child}.born") == baptism.year
+    expect family.int_at("{child}.father") == score.int_at("identities.father.person")
+    expect family.json_at("records.{baptism.id}") == json.encode(baptism)
+  })
+}
+
 // This runs in two worlds, and Ann does her research in only one. Then Bo and a guest try every
 // route, and the test fails if they're sent anything different.
 test "nobody else can tell what Ann has done in a study that they share" with scenarios {
@@ -367,10 +405,23 @@ test "nobody else can tell what Ann has done in a study that they share" with sc
 // themselves. If one of them can't make a request work, send that route one here.
 fn set_up_customer(name: Str) -> Customer {
   (owner, spare) = (sign_up(name), log_in(name))
-  study = open_study(owner, json.object().put("title", name).put("searches_per_day", 2).finish())
-  _ = search_volume(owner, study, 0)
-  _ = put_person(owner, study, name, [])
-  _ = owner.put("{study}/households/{name}", json.object().put("husband", name).finish())
+  terms = json.object().put("title", name).put("searches_per_day", 20).finish()
+  (closed, open) = (open_study(owner, terms), open_study(owner, terms))
+  for study in [closed, open] {
+    // These two entries can't be one person, so there's a warning to read.
+    entries = find_baptism(owner, study).entries[..2].map(entry => entry.id)
+    _ = put_person(owner, study, name, entries)
+    _ = put_person(owner, study, "child", [])
+    household = json.object().put("wife", name).put("children", ["child"]).finish()
+    _ = owner.put("{study}/households/{name}", household)
+  }
+
+  for path in ["{open}/people/spare", "{open}/households/spare"] {
+    _ = owner.put(path, if path.contains("people") { `{"entries":[]}` } else { "\{}" })
+    _ = owner.delete(path)
+  }
+
+  _ = owner.post("{closed}/close", "")
   Customer { people: [owner], leavers: [(spare, spare.new_request("POST", "/logout", ""))] }
 }
 
@@ -382,12 +433,16 @@ test "each route keeps members apart" with scenarios {
     :shared("GET /studies/:id"),
     :shared("GET /studies/:id/catalog"),
     :shared("POST /studies/:id/players"),
+    // And see how it ended.
+    :shared("GET /studies/:id/standings"),
+    :shared("GET /studies/:id/family"),
   ])
 }
 
 // This sends thousands of generated requests, and fails if one breaks a rule in state.stet, causes
 // a panic or gets a 500.
 test "no sequence of requests breaks a rule" (seed: request_search.Seed) with scenarios {
+  set_time_limit(3m)
   request_search.run(with_server, seed, set_up_customer)
 }
 
