@@ -4,27 +4,31 @@ import json { Json }
 pub type Sex = male | female
 pub Sex is Json
 
-pub table Forename | sex: Sex | usual: Str {
-  john             | :male    | "John"
-  william          | :male    | "William"
-  thomas           | :male    | "Thomas"
-  richard          | :male    | "Richard"
-  mary             | :female  | "Mary"
-  elizabeth        | :female  | "Elizabeth"
-  ann              | :female  | "Ann"
-  sarah            | :female  | "Sarah"
+pub table Forename | sex: Sex | usual: Str  | latin: Str {
+  john             | :male    | "John"      | "Johannes"
+  william          | :male    | "William"   | "Gulielmus"
+  thomas           | :male    | "Thomas"    | "Thoma"
+  richard          | :male    | "Richard"   | "Ricardus"
+  mary             | :female  | "Mary"      | "Maria"
+  elizabeth        | :female  | "Elizabeth" | "Elisabetha"
+  ann              | :female  | "Ann"       | "Anna"
+  sarah            | :female  | "Sarah"     | "Sara"
 }
 
-// The other ways in which clerks write a name.
+// The other ways in which clerks write a name in English.
 pub table variants(name: Forename) -> List<Text> {
-  :john      => ["Jno.", "Johannes", "Jon"]
-  :william   => ["Wm.", "Gulielmus", "Will"]
+  :john      => ["Jno.", "Jack", "Jon"]
+  :william   => ["Wm.", "Willm.", "Will"]
   :thomas    => ["Thos.", "Tomas", "Tom"]
-  :richard   => ["Richd.", "Ricardus", "Dick"]
-  :mary      => ["Maria", "Marey", "Molly"]
+  :richard   => ["Richd.", "Rich.", "Dick"]
+  :mary      => ["Marey", "Molly", "Polly"]
   :elizabeth => ["Eliz.", "Elisabeth", "Betty"]
-  :ann       => ["Anne", "Anna", "Nancy"]
-  :sarah     => ["Sara", "Sarey", "Sally"]
+  :ann       => ["Anne", "Annie", "Nancy"]
+  :sarah     => ["Sarey", "Sarrah", "Sally"]
+}
+
+pub fn Forename.is_known_as(self, written: Str) -> Bool {
+  written == @usual or written == @latin or variants(self).has(written)
 }
 
 pub fn forenames_for(sex: Sex) -> List<Forename> { Forename.all.filter(name => name.sex == sex) }

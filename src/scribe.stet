@@ -11,7 +11,8 @@ import ./records { Entry, Record, Register, Role, age_error }
 // says who it's really about.
 pub data Transcript { records: List<Record> = [], subjects: List<PersonId> = [] }
 
-// The years from which the registers took a fuller form.
+// The years in which the registers changed their form.
+const english_from = 1733
 const mothers_named_from = 1740
 const printed_forms_from = 1813
 const civil_registration_from = 1837
@@ -157,6 +158,7 @@ fn carelessness(year: Year) -> F64 {
 }
 
 fn spell_forename(edit rng: Rng, name: Forename, year: Year) -> Text {
+  if year < english_from and rng.chance(0.4) { return name.latin }
   if rng.chance(carelessness(year)) { return pick(edit rng, names.variants(name)) }
 
   // A slip of the pen loses a letter, and then the index of forenames misses the entry.

@@ -51,3 +51,9 @@ test "other ages are sometimes rounded, and sometimes exact" {
   expect Set.of(List.filled_by(100, _ => state_age(edit rng, 66, 1861))) == Set.of([65, 66, 70])
   expect Set.of(List.filled_by(100, _ => state_age(edit rng, 7, 1861))) == Set.of([6, 7])
 }
+
+test "Latin is written only until 1733" {
+  var rng = random.new(1)
+  expect List.filled_by(100, _ => spell_forename(edit rng, :william, 1732)).has("Gulielmus")
+  expect not List.filled_by(100, _ => spell_forename(edit rng, :william, 1733)).has("Gulielmus")
+}

@@ -20,7 +20,7 @@ fn Query.covers(self, register: Register, parish: Parish, from: Int, to: Int) ->
 // It knows each forename's usual variants, but not a slip of the pen.
 fn is_indexed_under(entry: Entry, name: Forename) -> Bool {
   entry.role is :infant | :groom | :bride | :deceased | :head | :wife | :child | :lodger
-    and (entry.forename == name.usual or names.variants(name).has(entry.forename))
+    and name.is_known_as(entry.forename)
 }
 
 fn Query.matches(self, record: Record) -> Bool {

@@ -36,6 +36,7 @@ test "a parish's register is searched from the first year to the last, inclusive
 test "the index finds a name's variants, but not a slip of the pen or an infant's father" {
   expect baptisms(1700, 1724, none, :william).find(sample()) == [2, 0]
   expect baptisms(1700, 1724, :brindle, :william).find(sample()) == [2]
+  expect Forename.william.is_known_as("Gulielmus")
   expect baptisms(1700, 1724, none, :thomas).find(sample()).is_empty()
 }
 
