@@ -5,7 +5,13 @@
   a *record* (a baptism, a marriage, a burial or a census return) has one *entry* for each person
   whom it names.
 - **Who sets "a few searches a day", and "the close"?** Here any member may open a *study*, which is
-  one invented family with its own allowance and deadline, and any member may join it.
+  one invented family with its own allowance and deadline, and any member may join it. Sign-up is
+  open, so someone with two accounts can read twice as much, though each tree takes only the entries
+  that its own account holds.
+- **Is "survived" about the archive, or about what a player ordered?** Here it's the archive, so all
+  the players of a study are scored out of the same total, and a short study can't reach it.
+- **Must the evidence be conclusive?** A relationship is demanded if a surviving record states it
+  outright, even if nothing settles which John that record means.
 
 ## Rules that must always hold
 1. An entry belongs to at most one person in my tree.
@@ -14,4 +20,22 @@
 4. My score never demands a relationship for which no record survived.
 5. Nobody gets more searches in a day than the study allows.
 6. Nobody sees the real family before the close, and no tree changes after it.
-7. Nobody else can see or change my searches or my tree.
+7. Nobody else can see or change my searches or my tree. They see only my name and my final points.
+
+## Other rules
+- A day begins at midnight UTC, and unused searches don't carry over. One too many gets 429.
+- A search that finds nothing still counts. Repeating one exactly is free, and one for which no
+  volume survives is refused at no cost.
+- About one event in 25 was never written down, even where its volume survives.
+- A daughter who marries another surname leaves the records, and so do some single men.
+- An entry has to be taken from one person before it's given to another.
+- A person may have no entries. Their links then neither earn nor cost points.
+- A person may be a spouse in several households, but a child in only one. A household's children
+  are the children of both its spouses, so a stepchild goes in another.
+- Deleting a person takes them out of their households, and frees their entries.
+- If two real people tie for a person's entries, the one whose entry is listed first is taken.
+- A score can be negative, and players who tie share a place.
+- Nobody can leave an open study, except by deleting their account.
+- A study outlasts its convener, and is deleted with its last player.
+- A study has at most 100 players, and a member is in at most 50 studies. A tree has at most 3,000
+  people and 1,000 households, and a household 30 children.

@@ -1,4 +1,124 @@
 # The Invented Parish Registers
 
-A genealogy game, served as a JSON API. Players order records from a generated archive, and sort out
-generations of people who share the same few names.
+A genealogy game, served as a JSON API. Each *study* invents one family, simulates its births,
+marriages and moves from 1700 to 1899, and writes the registers of five parishes, with misspellings,
+rounded ages and missing volumes. Players order a few searches a day, and sort the entries into
+people and households. At the close, their trees are scored against the real family.
+
+## Running it
+
+    stet build
+    tmp/main
+
+It listens on 127.0.0.1:8080, and keeps its data in data/. Set `HOST`, `PORT` and `DATA` to change
+those, and `HOSTS` to the names that it's served under.
+
+## A short game
+
+```sh
+field() { python3 -c "import json, sys; print(json.load(sys.stdin)$1)"; }
+api() { path=$1; shift; curl -s "127.0.0.1:8080$path" -H "Authorization: Bearer $token" "$@"; }
+
+token=$(curl -s 127.0.0.1:8080/join --json '{"name": "ann", "password": "a long password"}' | field '["token"]')
+study=/studies/$(api /studies --json '{"title": "Winter class"}' | field '["id"]')
+
+# Look for Johns in the county's index, and take the first baptism.
+api $study/searches --json '{"register": "baptisms", "forename": "john", "from": 1740, "to": 1764}'
+infant=$(api $study/records | field '["records"][0]["entries"][0]["id"]')
+father=$(api $study/records | field '["records"][0]["entries"][1]["id"]')
+
+api $study/people/young-john -X PUT --json "{\"entries\": [$infant]}"
+api $study/people/his-father -X PUT --json "{\"entries\": [$father]}"
+api $study/households/first -X PUT --json '{"husband": "his-father", "children": ["young-john"]}'
+api $study/warnings
+
+api $study/close -X POST
+api $study/standings
+```
+
+If that search finds nothing, try other years.
+
+## Routes
+
+`POST /join` and `POST /login` take a `name` and a `password`, and return the `token` that the other
+routes need. `POST /logout` ends a session, and `DELETE /me` deletes the account.
+
+| Route | What it does |
+|-|-|
+| `POST /studies` | Opens a study and joins it. It takes a `title`, `days` (1 to 90, or else 14) and `searches_per_day` (1 to 20, or else 5) |
+| `GET /studies` | Lists studies, newest first. Pass a page's `next` as `?from=` |
+| `GET /studies/:id` | Its terms and its players' names |
+
+The rest are under `/studies/:id`.
+
+| Route | What it does |
+|-|-|
+| `POST /players` | Joins the study |
+| `GET /catalog` | The family's surname, and which volumes survive |
+| `POST /searches` | Orders a search, and returns the records that it finds |
+| `GET /searches`, `GET /records` | Your searches and how many are left today, and the records that you hold |
+| `PUT` or `DELETE /people/:label` | A person in your tree, with their `entries` |
+| `PUT` or `DELETE /households/:label` | A `husband`, a `wife` and their `children`, by label. Each may be left out |
+| `GET /tree`, `GET /warnings` | Your tree, and what's impossible in it |
+| `POST /close` | Closes the study early, if you opened it |
+| `GET /standings`, `/score`, `/family` | After the close: everyone's points, your own in detail, and the real family with every surviving record |
+| `DELETE /players/me` | After the close, deletes your work and your place in the standings |
+
+A label is 1 to 40 lower-case letters, digits and hyphens, of your own choosing.
+
+## How to play
+
+**Searches.** Name a `register` (`baptisms`, `marriages`, `burials` or `census`) and up to 25 years,
+`from` and `to`. Add a `parish`, a `forename` or both. The parishes lie along a river, and people
+move between neighbors: `aldwick`, `brindle`, `coldmere` (where the family begins), `dunstoke` and
+`elmsey`. The forenames are `john`, `william`, `thomas`, `richard`, `mary`, `elizabeth`, `ann` and
+`sarah`. Their index knows that "Wm." and "Gulielmus" are William, but misses a slip of the pen, and
+doesn't list the relatives in a baptism, a marriage or a burial.
+
+**Records** have one entry for each person whom they name. Children are baptized in the year of
+their birth, and are often named for a grandparent, or for a sibling who died. An adult's age may be
+five years out, and a child's one. Trades help to tell namesakes apart. The censuses of 1841 to 1891
+show whole households, so they're a good place to start.
+
+**Warnings** point out two baptisms or burials, ages that can't agree, life after burial, parents
+too young, too old or dead, and the like. Each names the entries that it rests on. They don't stop
+you or cost points, and a tree with none can still be wrong.
+
+**Scoring** takes each of your people to be whoever most of their entries are really about.
+
+| Points | For |
+|-|-|
+| +1 | Each of that person's entries, after the first |
+| −1 | Each entry that's really someone else's |
+| +2 | Each true link, of parent and child or of husband and wife, that some surviving record states |
+| −2 | Each false link |
+
+A true link with no surviving record neither earns nor costs. If you split one real person into
+several, only the part with the most of their entries earns points for links.
+
+## What's proved, and what isn't
+
+Proved:
+- No entry is listed under two people in a tree, and giving one person entries never takes any from
+  another.
+- Nobody in a tree is their own ancestor, through any number of generations. That's checked on every
+  call that saves a household. That only real loops are refused is tested against a plain model.
+- A tree's warnings are the same whatever the archive has besides the records that the player's
+  searches found.
+- Each relationship that a score lists as found or missed is stated by a record in the archive, and
+  no true relationship is listed as wrong. Which roles state which relationship, who each person is
+  taken to be, and the adding up of points are only tested.
+- A player never has more searches on one day than their allowance, and isn't refused one for that
+  reason before it's spent. Working out the day, and taking the allowance from the study, are only
+  tested.
+- The real family can't be read from the store until the study has closed.
+- A written age is never further out than the warnings allow for.
+
+Checked at run time, on every change: an archive has no record from a lost volume and is never
+rewritten, players change only their own searches and trees, those don't change after the close, and
+a closed study never reopens.
+
+Only tested: that the invented families are plausible, what each search finds, that a tree takes only
+entries that its player holds, which lives get a warning, that the real family gets no warnings and
+full marks, that players can't see each other's work, and that saved work survives crashes, disk
+faults and requests that race.
