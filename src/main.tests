@@ -203,10 +203,10 @@ fn records_of(player: TestClient, study: Str) -> List<Record> {
     else panic("it lists records")
 }
 
-// Searches the index for a century of Johns, and returns the first one's baptism. The requests are
+// Searches the index for every John, and returns the first one's baptism. The requests are
 // the same for any archive, as the access test needs.
 fn find_baptism(player: TestClient, study: Str) -> Record {
-  for from in [1700, 1725, 1750, 1775] {
+  for from in 1700..1900 by 25 {
     query = json.object()
       .put("register", "baptisms")
       .put("forename", "john")
