@@ -1,4 +1,5 @@
 // Helpers for the tests of warnings and scores.
+import random { Rng }
 import ./archive { AnswerKey }
 import ./family { PersonId }
 import ./household { Household }
@@ -31,5 +32,19 @@ pub fn true_tree(key: AnswerKey, held: [Record]) -> Tree {
     }
   }
 
+  tree
+}
+
+// The real family, but with many entries given to the wrong person.
+pub fn muddled_tree(edit rng: Rng, key: AnswerKey, records: [Record]) -> Tree {
+  var tree = true_tree(key, records), grouping = tree.grouping()
+  people = grouping.keys()
+  for _ in 0..people.size {
+    moved = grouping[people[rng.below(people.size)]].pop() else continue
+    grouping[people[rng.below(people.size)]].push(moved)
+  }
+
+  for person in people { tree.put_person(person, []) }
+  for person, entries in grouping { tree.put_person(person, entries) }
   tree
 }

@@ -1,5 +1,6 @@
+import random
 import ./archive
-import ./fixtures { true_tree }
+import ./fixtures { muddled_tree, true_tree }
 import ./records { Entry }
 
 // A record with one entry, for short.
@@ -16,14 +17,25 @@ fn record_of(id: Int, line: Line) -> Record {
 }
 
 // The warnings for a tree in which "a" has the first entries and "b" has the second.
-fn kinds(first: [Line], second: [Line] = [], household: Household = Household {}) -> List<Kind> {
+// Entries are numbered from 0, in that order.
+fn warnings_for(first: [Line], second: [Line], household: Household) -> List<Warning> {
   lines = first + second
   ids = List.filled_by(lines.size, id => id)
   var tree = Tree()
   tree.put_person("a", ids[..first.size])
   tree.put_person("b", ids[first.size..])
   tree.put_household("home", household)
-  find(tree, ids.map(id => record_of(id, lines[id]))).map(warning => warning.kind)
+  find(tree, ids.map(id => record_of(id, lines[id])))
+}
+
+fn kinds(first: [Line], second: [Line] = [], household: Household = Household {}) -> List<Kind> {
+  warnings_for(first, second, household).map(warning => warning.kind)
+}
+
+// Each warning's kind, people and entries.
+fn evidence(first: [Line], second: [Line] = [], household: Household = Household {}) -> List<Text> {
+  warnings_for(first, second, household)
+    .map(it => "{it.kind.name} {it.people.join(" ")} {it.entries}")
 }
 
 test "some things happen only once in a life" {
@@ -39,6 +51,7 @@ test "nobody is two people in one record" {
   wedding.entries.extend(record_of(1, he(:grooms_father, 1850)).entries)
   tree.put_person("a", [0, 1])
   expect find(tree, [wedding]).map(it => (it.kind, it.entries)) == [(:twice_in_a_record, [0, 1])]
+  expect find(tree, [wedding])[0].people == ["a"]
 }
 
 test "ages have to agree, as far as rounding allows" {
@@ -80,6 +93,83 @@ test "a couple are a man and a woman whose lives met" {
   expect kinds([he(:deceased, 1763)], [she(:infant, 1750)], couple) == [:lives_never_met]
   expect kinds([he(:infant, 1750)], [she(:deceased, 1763)], couple) == [:lives_never_met]
   expect kinds([she(:infant, 1750)], [he(:infant, 1750)], couple) == [:wrong_sex, :wrong_sex]
+}
+
+// In these two tests, most people also have an entry that has no bearing, and so mustn't be named.
+test "a warning about one life names that person, and the entries that clash" {
+  (man, woman) = (he(:brides_father, 1860), she(:bride, 1830))
+  (baptism, burial) = (he(:infant, 1800), he(:deceased, 1840))
+  expect evidence([man, baptism, baptism, baptism]) == ["two_baptisms a [1, 2, 3]"]
+  expect evidence([man], [man, burial, burial]) == ["two_burials b [2, 3]"]
+  expect evidence([he(:head, 1841), he(:head, 1851), man, he(:child, 1851)])
+    == ["twice_in_a_census a [1, 3]"]
+  expect evidence([man], [woman, baptism]) == ["mixed_sexes b [2, 1]"]
+  expect evidence([man, he(:head, 1851, age: 30), baptism]) == ["no_year_of_birth a [2, 1]"]
+  expect evidence([baptism, he(:head, 1851), burial]) == ["alive_after_burial a [2, 1]"]
+}
+
+test "a warning about a household names the people concerned, and an entry of each" {
+  couple = Household { husband: "a", wife: "b" }
+  expect evidence([he(:infant, 1750)], [he(:infant, 1750)], couple) == ["wrong_sex b [1]"]
+  expect evidence([he(:infant, 1750), she(:bride, 1775)], [], couple)
+    == ["mixed_sexes a [0, 1]", "wrong_sex a [1]"]
+  expect evidence(
+    [he(:groom, 1740), he(:deceased, 1763)],
+    [she(:bride, 1775), she(:infant, 1750)],
+    couple,
+  ) == ["lives_never_met a b [1, 3]"]
+  expect evidence(
+    [he(:groom, 1775), he(:infant, 1750)],
+    [she(:bride, 1740), she(:deceased, 1763)],
+    couple,
+  ) == ["lives_never_met b a [3, 1]"]
+
+  // Each was born in a range of years, whose start rests on one entry and whose end on another.
+  fathered = Household { husband: "a", children: ["b"] }
+  about_1750 = [he(:groom, 1780), he(:groom, 1765), he(:head, 1841, age: 90)]
+  about_1850 = [he(:groom, 1880), he(:groom, 1865), he(:head, 1891, age: 40)]
+  expect evidence(about_1850, about_1750, fathered) == ["parent_too_young a b [2, 4]"]
+  expect evidence(about_1750, about_1850, fathered) == ["parent_too_old a b [1, 5]"]
+  expect evidence([he(:groom, 1820), he(:deceased, 1830)], about_1850, fathered)
+    == ["born_after_burial a b [1, 4]"]
+}
+
+// The warning's people alone, with just the entries that it names.
+fn cut_down_to(warning: Warning, tree: Tree) -> Tree {
+  var cut = Tree()
+  for person in warning.people {
+    cut.put_person(person, warning.entries.filter(entry => tree.owners.get(entry) == person))
+  }
+
+  for label, household in tree.households {
+    if not household.members().any(member => warning.people.has(member)) { continue }
+    var kept = copy household
+    for member in household.members() {
+      if not warning.people.has(member) { kept = kept.without(member) }
+    }
+
+    cut.put_household(label, kept)
+  }
+
+  cut
+}
+
+test "every kind of warning names entries of its own people, which are enough to bring it about" {
+  var seen = Set<Kind>()
+  for seed in 0..4 {
+    var rng = random.new(seed)
+    (shelves, key) = archive.generate(u64(seed))
+    tree = muddled_tree(edit rng, key, shelves.records)
+    for warning in find(tree, shelves.records) {
+      seen.add(warning.kind)
+      expect Set.of(warning.entries.map(entry => tree.owners[entry])) == Set.of(warning.people)
+
+      cited = shelves.records.filter(it => it.entries.any(entry => warning.entries.has(entry.id)))
+      expect find(cut_down_to(warning, tree), cited).has(warning)
+    }
+  }
+
+  expect seen == Set.of(Kind.all)
 }
 
 test "the real family never gets a warning, whether all of its records are held or a few" {
