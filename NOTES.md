@@ -34,6 +34,9 @@
   are the children of both its spouses, so a stepchild goes in another.
 - Deleting a person takes them out of their households, and frees their entries.
 - If two real people tie for a person's entries, the one whose entry is listed first is taken.
+- Of two equal parts of one real person, the one that was added to the tree first earns for links.
+  A false link costs whichever part it's drawn to.
+- A true couple with the husband and wife swapped neither earns nor costs points.
 - A score can be negative, and players who tie share a place.
 - Nobody can leave an open study, except by deleting their account.
 - A study outlasts its convener, and is deleted with its last player.

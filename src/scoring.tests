@@ -1,6 +1,7 @@
+import random
 import ./archive { Volume }
 import ./family { Family, Person }
-import ./fixtures { label_of, true_tree }
+import ./fixtures { label_of, muddled_tree, true_tree }
 import ./household { Household }
 import ./records { Entry, Record, Role }
 import ./names
@@ -91,6 +92,52 @@ test "a duplicate's links, and those of someone with no entries, earn and cost n
   expect blank.wrong.is_empty() and blank.points() == 2
 }
 
+test "if two real people tie for a person's entries, the one whose entry is listed first is taken" {
+  as_john = score_with([5, 6], [], [whole_family()])
+  expect as_john.identities["john"] == Identity { person: 0, own_entries: 1, misplaced: [6] }
+  expect as_john.found.size == 4 and as_john.points() == 7
+
+  as_namesake = score_with([6, 5], [], [whole_family()])
+  expect as_namesake.identities["john"] == Identity { person: 4, own_entries: 1, misplaced: [5] }
+  expect as_namesake.wrong.size == 3 and as_namesake.points() == -5
+
+  // Coming first counts for nothing unless there's a tie.
+  expect score_with([6, 4, 5], [], []).identities["john"].person == 0
+}
+
+test "of two equal parts of one real person, only the one that was added first earns for links" {
+  namesakes_family = Household { ..whole_family(), husband: "namesake" }
+  for (john, namesake) in [(1, 4), (4, 1)] {
+    first = score_with([john], [namesake], [whole_family()])
+    expect not first.identities["john"].is_duplicate and first.identities["namesake"].is_duplicate
+    expect first.points() == 8
+    expect score_with([john], [namesake], [namesakes_family]).points() == 2
+  }
+}
+
+test "editing a person doesn't lose them a tie, though deleting and adding them does" {
+  (_, key) = sample()
+  var tree = Tree()
+  tree.put_person("z", [1])
+  tree.put_person("a", [4])
+  tree.put_person("z", [5])
+  expect identify(tree, key.subjects)["a"].is_duplicate
+
+  tree.remove_person("z")
+  tree.put_person("z", [5])
+  expect identify(tree, key.subjects)["z"].is_duplicate
+}
+
+test "a duplicate's false link still costs" {
+  split = score_with([1], [4, 5], [Household { husband: "elder", children: ["john"] }])
+  expect split.identities["john"].is_duplicate and split.wrong.size == 1 and split.points() == -1
+}
+
+test "a true couple with the husband and wife swapped neither earns nor costs" {
+  swapped = score_with([1], [], [Household { husband: "mary", wife: "john" }])
+  expect swapped.found.is_empty() and swapped.wrong.is_empty()
+}
+
 test "the real family gets full marks, and an empty tree gets none" {
   for seed in 0..10 {
     (shelves, key) = archive.generate(u64(seed))
@@ -128,4 +175,54 @@ test "it doesn't pay to lump namesakes together, or to copy out records without 
 
   scored = score(copied, shelves, key)
   expect scored.points() < scored.possible_points() / 10
+}
+
+// README.md's table of points, worked out slowly. Keep it apart from the code that it checks.
+fn plain_points(tree: Tree, stated: [Relationship], key: AnswerKey) -> Int {
+  var points = 0, parts = List<(Label, PersonId, Int)>()
+  for label in tree.people {
+    about = tree.owners.keys().filter(it => tree.owners[it] == label).map(it => key.subjects[it])
+    most = about.map(one => about.count(it => it == one)).max() else continue
+    real = about.first_where(one => about.count(it => it == one) == most) else continue
+    points += (most - 1) - (about.size - most)
+    parts.push((label, real, most))
+  }
+
+  for (first, one, _) in parts {
+    homes = tree.households.values().filter(it => it.husband == first or it.wife == first)
+    for (second, other, _) in parts {
+      real = key.family.people[other]
+      for bond in Bond.all {
+        (is_drawn, is_true) = match bond {
+          :parent_of =>
+            (homes.any(it => it.children.has(second)), real.father == one or real.mother == one)
+          :husband_of =>
+            (homes.any(it => it.husband == first and it.wife == second), real.spouses.has(one))
+        }
+
+        if not is_drawn { continue }
+        largest =
+          [one, other].map(who => parts.filter(it => it.1 == who).sorted_by(it => -it.2)[0].0)
+        if not is_true {
+          points -= 2
+        } else if largest == [first, second]
+            and stated.has(Relationship { first: one, bond, second: other }) {
+          points += 2
+        }
+      }
+    }
+  }
+
+  points
+}
+
+test "a muddled tree gets the points that a plain model gives it" (seed: u64) {
+  var rng = random.new(seed)
+  (shelves, key) = archive.generate(seed)
+  tree = muddled_tree(edit rng, key, shelves.records)
+  stated = attested(shelves.records, key.subjects).map(it => it.relationship)
+  scored = score(tree, shelves, key)
+  expect scored.points() == plain_points(tree, stated, key)
+  expect scored.points() < scored.possible_points()
+  expect not scored.wrong.is_empty() and scored.identities.any((_, it) => it.is_duplicate)
 }
