@@ -41,6 +41,10 @@ pub spec fn Attested.is_stated_in(self, records: [Record], subjects: [PersonId])
   }
 }
 
+pub spec fn Relationship.is_stated_in(self, records: [Record], subjects: [PersonId]) -> Bool {
+  any record in records { states(record, subjects, self) }
+}
+
 spec fn states(record: Record, subjects: [PersonId], relationship: Relationship) -> Bool {
   any first in record.entries {
     any second in record.entries {
@@ -54,10 +58,29 @@ spec fn states(record: Record, subjects: [PersonId], relationship: Relationship)
 // Each relationship that these records state, once. `subjects` says who each entry is about.
 pub fn attested(records: [Record], subjects: [PersonId]) -> List<Attested> {
   claim every each in result { each.is_stated_in(records, subjects) }
+  claim every relationship: Relationship {
+    result.any(it => it.relationship == relationship)
+      == relationship.is_stated_in(records, subjects)
+  }
+
+  claim every relationship: Relationship {
+    result.count(it => it.relationship == relationship) <= 1
+  }
 
   var found = List<Attested>(), seen = Set<Relationship>()
-  for record in records {
-    for relationship in stated_by(record, subjects) {
+  for done, record in records {
+    invariant lists_once(found, seen)
+    invariant every each: Relationship {
+      seen.has(each) == each.is_stated_in(records[..done], subjects)
+    }
+
+    stated = stated_by(record, subjects)
+    for at, relationship in stated {
+      invariant lists_once(found, seen)
+      invariant every each: Relationship {
+        seen.has(each) == (each.is_stated_in(records[..done], subjects) or stated[..at].has(each))
+      }
+
       if seen.has(relationship) { continue }
       seen.add(relationship)
       found.push(Attested { relationship, record: record.id })
@@ -67,8 +90,16 @@ pub fn attested(records: [Record], subjects: [PersonId]) -> List<Attested> {
   found
 }
 
+spec fn lists_once(found: [Attested], seen: Set<Relationship>) -> Bool {
+  every each: Relationship {
+    found.count(it => it.relationship == each) == Int(seen.has(each))
+  }
+}
+
 fn stated_by(record: Record, subjects: [PersonId]) -> List<Relationship> {
-  claim every relationship in result { states(record, subjects, relationship) }
+  claim every relationship: Relationship {
+    result.has(relationship) == states(record, subjects, relationship)
+  }
 
   var stated = List<Relationship>()
   for first in record.entries {

@@ -2,6 +2,7 @@
 import json { Json }
 import ./archive { AnswerKey, Archive }
 import ./family { PersonId }
+import ./household { Household }
 import ./label { Label }
 import ./records { EntryId }
 import ./relationships { Attested, Bond, Relationship, attested }
@@ -51,29 +52,67 @@ pub fn score(tree: Tree, archive: Archive, key: AnswerKey) -> Score {
   claim every each in result.found { each.is_stated_in(archive.records, key.subjects) }
   claim every each in result.missed { each.is_stated_in(archive.records, key.subjects) }
 
+  // Whatever a record states is demanded once, and it's found exactly if the tree shows it.
+  claim every each: Relationship {
+    result.found.count(it => it.relationship == each)
+        + result.missed.count(it => it.relationship == each)
+      == Int(each.is_stated_in(archive.records, key.subjects))
+  }
+
+  claim every each in result.found { is_shown(each.relationship, tree, result.identities) }
+  claim every each in result.missed { not is_shown(each.relationship, tree, result.identities) }
+
+  // Each false link in the tree is counted as wrong, once.
+  claim every link: Link {
+    result.wrong.count_of(link)
+      == Int(is_drawn(link, tree) and is_false(link, result.identities, key))
+  }
+
   // A true relationship is never counted as wrong, even if no record of it survived.
   claim every link in result.wrong { is_false(link, result.identities, key) }
 
   identities = identify(tree, key.subjects)
   links = links_in(tree)
-
-  // Otherwise, copying each record into the tree without sorting anyone out would find them all.
-  drawn = Set.of(
-    links
-      .filter(
-        link => [link.first, link.second].all(it => identities.get(it)?.is_duplicate == false)
-      )
-      .filter_map(link => meaning_of(link, identities))
-  )
-
+  drawn = shown_by(links, identities)
   demanded = attested(archive.records, key.subjects)
   Score {
     identities,
     possible_joins: key.subjects.size - Set.of(key.subjects).size,
     found: demanded.filter(it => drawn.has(it.relationship)),
     missed: demanded.filter(it => not drawn.has(it.relationship)),
-    wrong: links.filter(link => meaning_of(link, identities)?.is_true_of(key.family) == false),
+    wrong: links.filter(link => is_wrong(link, identities, key)),
   }
+}
+
+spec fn is_drawn(link: Link, tree: Tree) -> Bool {
+  any _, household in tree.households { is_in_household(link, household) }
+}
+
+spec fn is_in_household(link: Link, household: Household) -> Bool {
+  match link.bond {
+    :parent_of => (household.husband == link.first or household.wife == link.first)
+      and household.children.has(link.second)
+    :husband_of => household.husband == link.first and household.wife == link.second
+  }
+}
+
+// The tree links these two real people in this way, and not by a duplicate of either.
+spec fn is_shown(relationship: Relationship, tree: Tree, identities: Map<Label, Identity>) -> Bool {
+  any link: Link {
+    is_drawn(link, tree) and shows(link, relationship, identities)
+  }
+}
+
+spec fn shows(link: Link, relationship: Relationship, identities: Map<Label, Identity>) -> Bool {
+  link.bond == relationship.bond
+    and stands_for(link.first, relationship.first, identities)
+    and stands_for(link.second, relationship.second, identities)
+}
+
+spec fn stands_for(label: Label, person: PersonId, identities: Map<Label, Identity>) -> Bool {
+  identities.get(label) is some(identity)
+    and identity.person == person
+    and not identity.is_duplicate
 }
 
 spec fn is_false(link: Link, identities: Map<Label, Identity>, key: AnswerKey) -> Bool {
@@ -84,6 +123,33 @@ spec fn is_false(link: Link, identities: Map<Label, Identity>, key: AnswerKey) -
     :parent_of => second.father != first and second.mother != first
     :husband_of => not second.spouses.has(first)
   }
+}
+
+// A duplicate's links earn nothing. Otherwise, copying each record into the tree without sorting
+// anyone out would find them all.
+fn shown_by(links: [Link], identities: Map<Label, Identity>) -> Set<Relationship> {
+  claim every each: Relationship {
+    result.has(each) == any link in links { shows(link, each, identities) }
+  }
+
+  var shown = Set<Relationship>()
+  for done, link in links {
+    invariant every each: Relationship {
+      shown.has(each) == any it in links[..done] { shows(it, each, identities) }
+    }
+
+    meaning = meaning_of(link, identities) else continue
+    if identities[link.first].is_duplicate or identities[link.second].is_duplicate { continue }
+    shown.add(meaning)
+  }
+
+  shown
+}
+
+fn is_wrong(link: Link, identities: Map<Label, Identity>, key: AnswerKey) -> Bool {
+  claim result == is_false(link, identities, key)
+
+  meaning_of(link, identities)?.is_true_of(key.family) == false
 }
 
 // Returns none if either person has no entries, and so could be anyone.
@@ -120,16 +186,21 @@ fn identify(tree: Tree, subjects: [PersonId]) -> Map<Label, Identity> {
 
 // Each link is listed once, even if two households have the same couple.
 fn links_in(tree: Tree) -> List<Link> {
-  var links = Set<Link>()
-  for _, household in tree.households {
-    if household.husband is some(first) and household.wife is some(second) {
-      links.add(Link { first, bond: :husband_of, second })
-    }
+  claim every link: Link { result.has(link) == is_drawn(link, tree) }
+  claim every link: Link { result.count_of(link) <= 1 }
 
-    for first in household.parents() {
-      for second in household.children { links.add(Link { first, bond: :parent_of, second }) }
-    }
+  Set.of(tree.households.values().flat_map(links_of)).keys()
+}
+
+fn links_of(household: Household) -> List<Link> {
+  claim every link: Link { result.has(link) == is_in_household(link, household) }
+
+  var links = List<Link>()
+  if household.husband is some(first) and household.wife is some(second) {
+    links.push(Link { first, bond: :husband_of, second })
   }
 
-  links.keys()
+  links + household.parents().flat_map(first => {
+    household.children.map(second => Link { first, bond: :parent_of, second })
+  })
 }
