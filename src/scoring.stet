@@ -3,21 +3,12 @@ import json { Json }
 import ./archive { AnswerKey, Archive }
 import ./family { PersonId }
 import ./household { Household }
+import ./identity { Identity, identify }
 import ./label { Label }
-import ./records { EntryId }
 import ./relationships { Attested, Bond, Relationship, attested }
 import ./tree { Tree }
 
 const points_per_relationship = 2
-
-// Who a person in the tree really is. If several are the same real person, then all but the one
-// with the most of that person's entries are duplicates.
-pub data Identity {
-  person: PersonId,
-  own_entries: Int,
-  misplaced: List<EntryId>,
-  is_duplicate: Bool = false,
-}
 
 // A relationship as the player drew it.
 pub data Link { first: Label, bond: Bond, second: Label }
@@ -48,6 +39,8 @@ pub fn Score.possible_points(self) -> Int {
 }
 
 pub fn score(tree: Tree, archive: Archive, key: AnswerKey) -> Score {
+  claim identity.are_right(result.identities, tree, key.subjects)
+
   // Whatever is demanded, a record in the archive states it.
   claim every each in result.found { each.is_stated_in(archive.records, key.subjects) }
   claim every each in result.missed { each.is_stated_in(archive.records, key.subjects) }
@@ -157,31 +150,6 @@ fn meaning_of(link: Link, identities: Map<Label, Identity>) -> Relationship? {
   first = try identities.get(link.first)
   second = try identities.get(link.second)
   Relationship { first: first.person, bond: link.bond, second: second.person }
-}
-
-// Takes each person to be whoever most of their entries are about. The earlier one wins any tie.
-fn identify(tree: Tree, subjects: [PersonId]) -> Map<Label, Identity> {
-  var identities = Map<Label, Identity>(), principals = Map<PersonId, Label>()
-  for label, entries in tree.grouping() {
-    var tally = Map<PersonId, Int>()
-    for entry in entries { tally.increment(subjects[entry]) }
-    likeliest = tally.entry_list().min_by(it => -it.value) else continue
-    (person, own_entries) = (likeliest.key, likeliest.value)
-
-    misplaced = entries.filter(entry => subjects[entry] != person)
-    identities[label] = Identity { person, own_entries, misplaced }
-    if principals.get(person) is some(rival) and identities[rival].own_entries >= own_entries {
-      continue
-    }
-
-    principals[person] = label
-  }
-
-  for label, edit identity in identities {
-    identity.is_duplicate = principals[identity.person] != label
-  }
-
-  identities
 }
 
 // Each link is listed once, even if two households have the same couple.

@@ -3,7 +3,7 @@ import ./archive { Volume }
 import ./family { Family, Person }
 import ./fixtures { label_of, muddled_tree, true_tree }
 import ./household { Household }
-import ./records { Entry, Record, Role }
+import ./records { Entry, EntryId, Record, Role }
 import ./names
 
 // John (0) and Mary (1) had two sons (2 and 3), and there's another John (4). No record names the

@@ -77,15 +77,32 @@ pub fn Tree.remove_household(edit self, label: Label) {
   @households.retain((other, _) => other != label)
 }
 
+pub spec fn Tree.entries_of(self, label: Label) -> [EntryId] {
+  @owners.entry_list().filter(it => it.value == label).map(it => it.key)
+}
+
 // Each person's entries. Replies, warnings and scores all start from this.
 pub fn Tree.grouping(self) -> Map<Label, List<EntryId>> {
   claim every label, entries in result {
     every entry in entries { @owners.get(entry) == label }
   }
 
+  claim every label: Label { result.has(label) == @people.has(label) }
+  claim every label, entries in result { entries == @entries_of(label) }
+
   var grouping = Map<Label, List<EntryId>>()
   for label in @people { grouping[label] = [] }
-  for entry, owner in @owners { grouping[owner].push(entry) }
+  spec var done = 0
+  for entry, owner in @owners {
+    invariant 0 <= done <= @owners.size and _rest.entry_list() == @owners.entry_list()[done..]
+    invariant every label, entries in grouping {
+      entries == @owners.entry_list()[..done].filter(it => it.value == label).map(it => it.key)
+    }
+
+    grouping[owner].push(entry)
+    spec done += 1
+  }
+
   grouping
 }
 
