@@ -30,8 +30,15 @@ pub Score is Json
 pub fn Score.joins(self) -> Int { @identities.values().sum(it => it.own_entries - 1) }
 
 pub fn Score.points(self) -> Int {
+  // This is the table in README.md, and `score` says what each list holds.
+  claim result == entry_points(@identities) + 2 * @found.size - 2 * @wrong.size
+
   misplaced = @identities.values().sum(it => it.misplaced.size)
   @joins() - misplaced + points_per_relationship * (@found.size - @wrong.size)
+}
+
+spec fn entry_points(identities: Map<Label, Identity>) -> Int {
+  identities.values().sum(it => it.own_entries - 1 - it.misplaced.size)
 }
 
 pub fn Score.possible_points(self) -> Int {
@@ -39,6 +46,7 @@ pub fn Score.possible_points(self) -> Int {
 }
 
 pub fn score(tree: Tree, archive: Archive, key: AnswerKey) -> Score {
+  claim identical(result.identities, identify(tree, key.subjects))
   claim identity.are_right(result.identities, tree, key.subjects)
 
   // Whatever is demanded, a record in the archive states it.
@@ -52,7 +60,8 @@ pub fn score(tree: Tree, archive: Archive, key: AnswerKey) -> Score {
       == Int(each.is_stated_in(archive.records, key.subjects))
   }
 
-  claim every each in result.found { is_shown(each.relationship, tree, result.identities) }
+  claim result.found == attested(archive.records, key.subjects)
+    .filter(it => is_shown(it.relationship, tree, result.identities))
   claim every each in result.missed { not is_shown(each.relationship, tree, result.identities) }
 
   // Each false link in the tree is counted as wrong, once.
@@ -64,10 +73,21 @@ pub fn score(tree: Tree, archive: Archive, key: AnswerKey) -> Score {
   // A true relationship is never counted as wrong, even if no record of it survived.
   claim every link in result.wrong { is_false(link, result.identities, key) }
 
+  // Everyone is marked out of the same total, which comes from the records and not from the family.
+  claim result.possible_points()
+    == key.subjects.size
+      - Set.of(key.subjects).size
+      + 2 * attested(archive.records, key.subjects).size
+
   identities = identify(tree, key.subjects)
   links = links_in(tree)
   drawn = shown_by(links, identities)
   demanded = attested(archive.records, key.subjects)
+  proof filter_same(
+    demanded,
+    it => drawn.has(it.relationship),
+    it => is_shown(it.relationship, tree, identities),
+  )
   Score {
     identities,
     possible_joins: key.subjects.size - Set.of(key.subjects).size,
@@ -75,6 +95,65 @@ pub fn score(tree: Tree, archive: Archive, key: AnswerKey) -> Score {
     missed: demanded.filter(it => not drawn.has(it.relationship)),
     wrong: links.filter(link => is_wrong(link, identities, key)),
   }
+}
+
+// A player who leaves out a true link of which no record survived does as well as one who draws it.
+pub proof fn unrecorded_links_change_no_points(
+  one: Tree,
+  other: Tree,
+  archive: Archive,
+  key: AnswerKey,
+) {
+  require identical(identify(one, key.subjects), identify(other, key.subjects))
+  require every link: Link {
+    is_drawn(link, one) == is_drawn(link, other)
+      or is_true_but_unrecorded(link, identify(one, key.subjects), archive, key)
+  }
+
+  claim if score(one, archive, key) returns ones and score(other, archive, key) returns others {
+    ones.points() == others.points()
+  }
+
+  if score(one, archive, key) returns ones
+      and score(other, archive, key) returns others
+      and attested(archive.records, key.subjects) returns demanded {
+    prove identical(ones.identities, others.identities)
+    prove every each: Relationship {
+      if each.is_stated_in(archive.records, key.subjects) {
+        is_shown(each, one, ones.identities) == is_shown(each, other, ones.identities)
+      }
+    }
+
+    filter_same(
+      demanded,
+      it => is_shown(it.relationship, one, ones.identities),
+      it => is_shown(it.relationship, other, others.identities),
+    )
+    prove identical(ones.found, others.found)
+    prove every link: Link { ones.wrong.count_of(link) == others.wrong.count_of(link) }
+    same_links_same_size(ones.wrong, others.wrong)
+  }
+}
+
+proof fn same_links_same_size(ones: [Link], others: [Link]) {
+  require every link: Link { ones.count_of(link) == others.count_of(link) }
+  claim ones.size == others.size
+
+  permutation_size(ones, others)
+}
+
+spec fn is_true_but_unrecorded(
+  link: Link,
+  identities: Map<Label, Identity>,
+  archive: Archive,
+  key: AnswerKey,
+) -> Bool {
+  first = identities.get(link.first)?.person else return false
+  second = identities.get(link.second)?.person else return false
+  not is_false(link, identities, key)
+    and not Relationship { first, bond: link.bond, second }.is_stated_in(
+      archive.records, key.subjects,
+    )
 }
 
 spec fn is_drawn(link: Link, tree: Tree) -> Bool {
