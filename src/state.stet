@@ -75,36 +75,77 @@ pub State is saved_state.Stored {
   keeps_members = true
 
   // This runs after every change, whichever route or job made it. If a rule is broken, nothing is
-  // saved. state.tests breaks each one.
+  // saved. It's also proved that nothing breaks a `keeps_rule`. state.tests breaks each one.
   fn rules(before: State, after: State, edit tx: Tx) {
     // A new table won't compile until it's listed here.
     State { studies, archives, answer_keys, desks } = after
 
     true_convener =
       studies.all_new_values(before.studies, it => it.convener, id => id == tx.user_id)
-    tx.guard_rule("a study's convener is the member who opened it", true_convener)
+    kept_true_convener =
+      tx.keeps_rule("a study's convener is the member who opened it", true_convener)
+    proved require kept_true_convener
 
     is_fixed = archives.all_changes(before.archives, (_, was, now) => was is none or now is none)
       and answer_keys.all_changes(before.answer_keys, (_, was, now) => was is none or now is none)
-    tx.guard_rule("an archive and its answers are never rewritten", is_fixed)
+    kept_is_fixed = tx.keeps_rule("an archive and its answers are never rewritten", is_fixed)
+    proved require kept_is_fixed
+
+    // Otherwise they could be rewritten in two changes.
+    stays_with_study = archives.all_changes(
+      before.archives,
+      (id, _, now) => now is not none or not studies.has(id),
+    )
+      and answer_keys.all_changes(
+        before.answer_keys,
+        (id, _, now) => now is not none or not studies.has(id),
+      )
+    kept_stays_with_study =
+      tx.keeps_rule("an archive and its answers last as long as their study", stays_with_study)
+    proved require kept_stays_with_study
 
     only_own_desk = desks.all_changes(before.desks, ((_, player), _, desk) => {
       player == tx.user_id and (desk is none or desk?.owner == player)
     })
 
-    tx.guard_rule("a player can change only their own desk", only_own_desk)
+    kept_only_own_desk = tx.keeps_rule("a player can change only their own desk", only_own_desk)
+    proved require kept_only_own_desk
 
     only_while_open = desks.all_changes(before.desks, ((study_id, _), _, desk) => {
       desk is none or (studies.get(study_id) is some(study) and study.is_open(tx.now))
     })
 
-    tx.guard_rule("no desk changes after the close", only_while_open)
+    kept_only_while_open = tx.keeps_rule("no desk changes after the close", only_while_open)
+    proved require kept_only_while_open
 
     stays_closed = studies.all_changes(before.studies, (_, was, now) => {
       was?.is_closed != true or now?.is_closed != false
     })
 
-    tx.guard_rule("a closed study never reopens", stays_closed)
+    kept_stays_closed = tx.keeps_rule("a closed study never reopens", stays_closed)
+    proved require kept_stays_closed
+
+    same_terms = studies.all_changes(before.studies, (_, was, now) => {
+      (earlier, later) = (was else return true, now else return true)
+      later.convener == earlier.convener
+        and later.searches_per_day == earlier.searches_per_day
+        and later.closes_at <= earlier.closes_at
+    })
+
+    kept_same_terms =
+      tx.keeps_rule("a study keeps its convener and allowance, and is never put off", same_terms)
+    proved require kept_same_terms
+
+    ended_by_convener = studies.all_changes(before.studies, (_, was, now) => {
+      (earlier, later) = (was else return true, now else return true)
+      is_cut_short =
+        later.closes_at < earlier.closes_at or (later.is_closed and earlier.is_open(tx.now))
+      not is_cut_short or tx.user_id == earlier.convener
+    })
+
+    kept_ended_by_convener =
+      tx.keeps_rule("only its convener ends a study early", ended_by_convener)
+    proved require kept_ended_by_convener
 
     // A request may break these, so they have messages, and get 409.
     has_room = studies.all_new_values(before.studies, it => it.players.size, size => size <= 100)

@@ -12,12 +12,16 @@ fn generated(seed: u64) -> (Frozen<Archive>, Frozen<AnswerKey>) {
 
 fn desk_for(owner: Str) -> Private<Desk> { Private(owner, Desk { notebook: Notebook(5) }) }
 
-// Returns whether the rules let `user_id` make this edit to `before`.
-fn is_allowed(before: State, user_id: Str, make_edit: fn(edit State)) -> Bool {
+// Returns the first rule that `user_id` would break by making this edit to `before`.
+fn broken_rule(before: State, user_id: Str, make_edit: fn(edit State)) -> Text? {
   var after = copy before, tx = saved_state.fake_tx(user_id, Moment.epoch())
   make_edit(edit after)
   saved_state.run_rules(before, after, edit tx)
-  tx.broken_rule is none
+  tx.broken_rule.map(rule => "{rule}")
+}
+
+fn is_allowed(before: State, user_id: Str, make_edit: fn(edit State)) -> Bool {
+  broken_rule(before, user_id, make_edit) is none
 }
 
 test "a study's convener is the member who opened it" {
@@ -104,4 +108,46 @@ test "a closed study never reopens" {
   expect not is_allowed(before, "ann", state => state.studies.put("s", study_by("ann")))
   expect not is_allowed(before, "ann", state => state.desks.insert(("s", "ann"), desk_for("ann")))
   expect is_allowed(before, "ann", state => state.studies.remove("s"))
+}
+
+// The rule that's broken by this edit to an open study of Ann's.
+fn edit_study(user_id: Str, make_edit: fn(edit Study)) -> Text? {
+  var before = State {}
+  add_study(edit before, "s", ["ann", "bo"])
+  broken_rule(before, user_id, state => { _ = state.studies.update("s", make_edit) })
+}
+
+test "a study keeps its convener and allowance, and is never put off" {
+  rule = "a study keeps its convener and allowance, and is never put off"
+  expect edit_study("ann", study => study.title = "Winter") is none
+  expect edit_study("ann", study => study.closes_at += 1ms) == rule
+  expect edit_study("ann", study => study.searches_per_day = each(4, 6)) == rule
+  expect edit_study("bo", study => study.convener = "bo") == rule
+}
+
+test "only its convener ends a study early, and anyone may at its deadline" {
+  rule = "only its convener ends a study early"
+  expect edit_study("ann", study => study.close(Moment.epoch())) is none
+  for other in ["bo", ""] {
+    expect edit_study(other, study => study.is_closed = true) == rule
+    expect edit_study(other, study => study.closes_at -= 1ms) == rule
+  }
+
+  var due = State {}
+  due.studies.insert("s", Study { ..study_by("ann"), closes_at: Moment.epoch() })
+  expect is_allowed(due, "", state => {
+    _ = state.studies.update("s", it => it.close(Moment.epoch()))
+  })
+}
+
+test "an archive and its answers last as long as their study" {
+  rule = "an archive and its answers last as long as their study"
+  (invented, key) = generated(1)
+  var before = State {}
+  add_study(edit before, "s", ["ann"])
+  before.archives.insert("s", invented)
+  before.answer_keys.insert("s", Private("s", key))
+  expect broken_rule(before, "ann", state => state.archives.remove("s")) == rule
+  expect broken_rule(before, "ann", state => state.answer_keys.remove("s")) == rule
+  expect is_allowed(before, "ann", state => state.withdraw("s", "ann"))
 }

@@ -20,7 +20,9 @@ pub fn add_routes(edit router: http.Router<Text>) {
   router.read("GET /studies/:id/catalog", catalog)
   router.write("POST /studies/:id/close", close_early)
   router.write("DELETE /studies/:id/players/me", leave)
-  router.background(() => jobs.when_due(database, it => it.studies.times(by => by.closes), close))
+  router.background(
+    () => jobs.when_due(database, it => it.studies.times(by => by.closes), close_on_time)
+  )
 }
 
 data StudyView is Json {
@@ -101,6 +103,11 @@ fn join(caller: SignedIn<Text>, request: Request, id: Str) -> Response {
 fn close(edit state: State, edit tx: Tx, id: Str) {
   tx.allow_when_full()
   _ = state.studies.update(id, study => study.close(tx.now))
+}
+
+// The time is tested again here, in case the clock has been set back since the study fell due.
+fn close_on_time(edit state: State, edit tx: Tx, id: Str) {
+  if state.studies.get(id)?.is_open(tx.now) == false { close(edit state, edit tx, id) }
 }
 
 fn close_early(caller: SignedIn<Text>, request: Request, id: Str) -> Response {
