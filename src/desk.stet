@@ -17,6 +17,13 @@ pub data Desk { notebook: Notebook, tree: Tree = Tree() }
 
 // Repeating a search is free, and so is asking for one that has nothing to read.
 pub fn Desk.order(edit self, archive: Archive, query: Query, now: Moment) -> Search {
+  // Only a new search is refused, and only if its volumes are lost or the day's allowance is spent.
+  claim succeeds
+    == ((old @notebook).searches.any(it => it.query == query)
+      or (not query.has_nothing_to_read(archive)
+        and (old @notebook).searches.count(it => it.day == notebook.day_of(now))
+          < @notebook.allowance))
+
   if @notebook.searches.first_where(it => it.query == query) is some(earlier) { return earlier }
   if query.has_nothing_to_read(archive) {
     fail error.conflict("No volume survives for that search.", code: "no_volume")

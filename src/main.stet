@@ -25,6 +25,7 @@ claim never uses private_rows.read_as except [
   access.writer_for,
   access.answer_key,
   access.final_points,
+  state.State.rules,
 ]
 
 fn add_routes(edit router: http.Router<Text>) {

@@ -7,7 +7,11 @@ import ./study { Allowance }
 pub data Search { query: Query, day: Int, found: List<RecordId> }
 
 // Days begin at midnight UTC.
-pub fn day_of(now: Moment) -> Int { now.ms().floor_div(86_400_000) }
+pub fn day_of(now: Moment) -> Int {
+  claim 0 <= now.ms() - result * 24 * 60 * 60 * 1000 < 24 * 60 * 60 * 1000
+
+  now.ms().floor_div(86_400_000)
+}
 
 pub type Notebook { pub readonly allowance: Allowance, pub readonly searches: List<Search> = [] }
   // No day has more searches than the allowance.

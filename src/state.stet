@@ -1,11 +1,12 @@
 // The stored data, and the rules that it follows. Rows are kept in memory, and each change is
 // synced to a log on disk before its response is sent.
 import error
-import server/private_rows { Private }
+import server/private_rows { Private, Reader }
 import server/saved_state { Tx }
 import server/store
 import ./archive { AnswerKey, Archive }
 import ./desk { Desk }
+import ./desk_rules
 import ./notebook { Notebook }
 import ./study { Study }
 
@@ -66,9 +67,23 @@ pub fn State.withdraw(edit self, study_id: Str, player: Str) {
 
 // Deletes a removed member's rows. The library calls it as that member.
 pub fn State.remove_member(edit self, edit tx: Tx, _member_id: Str) {
+  if tx.members.get(tx.user_id) is not none { panic("the member has been removed") }
+
   for study_id in @studies.all_with_key(it => it.player, tx.user_id).keys() {
     @withdraw(study_id, tx.user_id)
   }
+}
+
+// Whether `rule` holds of each desk that was added or edited. It's given the study's id first.
+inline fn all_desk_changes(
+  before: State,
+  after: State,
+  reader: Reader,
+  rule: fn(Str, read Desk?, Desk) -> Bool,
+) -> Bool {
+  after.desks.all_changes(before.desks, ((study_id, _), was, now) => {
+    rule(study_id, was?.read(reader), now?.read(reader) else return true)
+  })
 }
 
 pub State is saved_state.Stored {
@@ -117,6 +132,34 @@ pub State is saved_state.Stored {
 
     kept_only_while_open = tx.keeps_rule("no desk changes after the close", only_while_open)
     proved require kept_only_while_open
+
+    // Otherwise a player could join again, and get an empty notebook.
+    stays_while_open = desks.all_changes(before.desks, ((study_id, player), _, desk) => {
+      desk is not none
+        or before.studies.get(study_id)?.is_closed != false
+        or tx.members.get(player) is none
+    })
+
+    kept_stays_while_open = tx.keeps_rule("a member's desk stays until the close", stays_while_open)
+    proved require kept_stays_while_open
+
+    // Only the writer's desks can have changed, so this reads them all.
+    reader = private_rows.read_as(tx.user_id)
+    within_allowance = all_desk_changes(before, after, reader, (study_id, was, now) => {
+      studies.get(study_id) is some(study)
+        and desk_rules.counts_every_search(was, now, study, tx.now)
+    })
+
+    kept_within_allowance =
+      tx.keeps_rule("every search counts against the study's allowance", within_allowance)
+    proved require kept_within_allowance
+
+    true_finds = all_desk_changes(before, after, reader, (study_id, was, now) => {
+      desk_rules.finds_what_was_ordered(was, now, archives.get(study_id))
+    })
+
+    kept_true_finds = tx.keeps_rule("a search finds just what it asked for", true_finds)
+    proved require kept_true_finds
 
     stays_closed = studies.all_changes(before.studies, (_, was, now) => {
       was?.is_closed != true or now?.is_closed != false

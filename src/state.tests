@@ -1,5 +1,9 @@
 // These tests break each rule in `State.rules` on purpose. The routes never do, so nothing else
 // would notice if a rule were weakened or removed.
+import server/members
+import ./notebook { Search }
+import ./search { Query }
+import ./records
 
 fn study_by(convener: Str) -> Study {
   Study { title: "Autumn", convener, searches_per_day: 5, closes_at: Moment.epoch() + 24h }
@@ -98,7 +102,8 @@ test "no desk changes after the close, though one may be deleted" {
   before.studies.insert("s", Study { ..study_by("ann"), closes_at: Moment.epoch() })
   before.desks.insert(("s", "ann"), desk_for("ann"))
   changed = Private("ann", Desk { notebook: Notebook(6) })
-  expect not is_allowed(before, "ann", state => state.desks.put(("s", "ann"), changed))
+  expect broken_rule(before, "ann", state => state.desks.put(("s", "ann"), changed))
+    == "no desk changes after the close"
   expect is_allowed(before, "ann", state => state.desks.remove(("s", "ann")))
 }
 
@@ -150,4 +155,69 @@ test "an archive and its answers last as long as their study" {
   expect broken_rule(before, "ann", state => state.archives.remove("s")) == rule
   expect broken_rule(before, "ann", state => state.answer_keys.remove("s")) == rule
   expect is_allowed(before, "ann", state => state.withdraw("s", "ann"))
+}
+
+test "a member's desk stays until the close" {
+  var tx = saved_state.fake_tx("", Moment.epoch())
+  ann = members.add_account(edit tx, "ann", members.no_password(), database).id
+  saved_state.act_as(edit tx, ann)
+
+  is_closed = each(false, true)
+  var before = State {}
+  before.studies.insert("s", Study { ..study_by(ann), is_closed })
+  before.desks.insert(("s", ann), desk_for(ann))
+  var after = copy before
+  after.desks.remove(("s", ann))
+  saved_state.run_rules(before, after, edit tx)
+  expect (tx.broken_rule is none) == is_closed
+}
+
+// The rule that's broken if Ann's desk goes from `was` to `now`, in an open study.
+fn edit_desk(shelves: Frozen<Archive>, was: Desk?, now: Desk) -> Text? {
+  var before = State {}
+  add_study(edit before, "s", ["ann"])
+  before.archives.insert("s", shelves)
+  if was is some(desk) { before.desks.insert(("s", "ann"), Private("ann", desk)) }
+  broken_rule(before, "ann", state => state.desks.put(("s", "ann"), Private("ann", now)))
+}
+
+// A search that finds the record with this id.
+fn search_for(shelves: Archive, id: Int) -> Search {
+  records.Record { register, parish, year, .. } = shelves.records[id]
+  query = Query { register, from: year, to: year, parish, forename: none }
+  Search { query, day: 0, found: query.find(shelves) }
+}
+
+fn desk_with(searches: [Search]) -> Desk {
+  var desk = Desk { notebook: Notebook(5) }
+  for search in searches { expect desk.notebook.add(search) }
+  desk
+}
+
+test "every search counts against the study's allowance" {
+  rule = "every search counts against the study's allowance"
+  (shelves, _) = generated(1)
+  (first, second) = (search_for(shelves, 0), search_for(shelves, 1))
+  expect edit_desk(shelves, none, desk_with([])) is none
+  expect edit_desk(shelves, desk_with([first]), desk_with([first, second])) is none
+
+  larger = Desk { notebook: Notebook(6) }
+  expect edit_desk(shelves, none, larger) == rule
+  expect edit_desk(shelves, desk_with([]), larger) == rule
+
+  expect edit_desk(shelves, desk_with([first]), desk_with([])) == rule
+  expect edit_desk(shelves, desk_with([first]), desk_with([second])) == rule
+
+  misdated = Search { ..first, day: each(-1, 1) }
+  expect edit_desk(shelves, desk_with([]), desk_with([misdated])) == rule
+  expect edit_desk(shelves, desk_with([first]), desk_with([misdated])) == rule
+}
+
+test "a search finds just what it asked for" {
+  (shelves, _) = generated(1)
+  honest = search_for(shelves, 0)
+  for found in [honest.found + [1], []] {
+    expect edit_desk(shelves, none, desk_with([Search { ..honest, found }]))
+      == "a search finds just what it asked for"
+  }
 }
