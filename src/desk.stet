@@ -1,8 +1,10 @@
 // One player's private work in one study.
 import error
 import ./archive { Archive }
+import ./desk_rules { is_held }
 import ./household { Household }
 import ./label { Label }
+import ./life
 import ./notebook { Notebook, Search }
 import ./records { EntryId }
 import ./search { Query }
@@ -38,7 +40,16 @@ pub fn Desk.order(edit self, archive: Archive, query: Query, now: Moment) -> Sea
 }
 
 pub fn Desk.put_person(edit self, archive: Archive, label: Label, entries: [EntryId]) {
-  held = Set.of(@notebook.held(archive.records).flat_map(record => record.entries.map(it => it.id)))
+  // It takes any entries that are held and aren't someone else's, if the tree has room.
+  claim succeeds
+    == (entries.all(entry => is_held(entry, @notebook, archive))
+      and not entries.any(entry => (old @tree).owners.get(entry) is some(owner) and owner != label)
+      and ((old @tree).people.size < 3_000 or (old @tree).people.has(label)))
+  claim every entry, _ in @tree.owners {
+    (old @tree).owners.has(entry) or is_held(entry, @notebook, archive)
+  }
+
+  held = held_entries(@notebook, archive)
 
   // The answer is the same whether or not the archive has such an entry.
   if entries.first_where(entry => not held.has(entry)) is some(missing) {
@@ -50,6 +61,12 @@ pub fn Desk.put_person(edit self, archive: Archive, label: Label, entries: [Entr
   }
 
   @tree.put_person(label, entries) catch refusal { fail explain(refusal) }
+}
+
+fn held_entries(notebook: Notebook, archive: Archive) -> Set<EntryId> {
+  claim every entry: EntryId { result.has(entry) == is_held(entry, notebook, archive) }
+
+  Set.of(notebook.held(archive.records).flat_map(record => record.entries.map(it => it.id)))
 }
 
 pub fn Desk.remove_person(edit self, label: Label) {
@@ -79,6 +96,12 @@ pub proof fn warnings_use_only_held_records(desk: Desk, one: Archive, other: Arc
   require one.records.filter(record => desk.notebook.has_found(record.id))
     == other.records.filter(record => desk.notebook.has_found(record.id))
   claim desk.warnings(one) == desk.warnings(other)
+}
+
+// `warnings.find` looks up each of a tree's entries like this, and would panic if one were missing.
+pub proof fn warnings_can_look_up_any_held_entry(desk: Desk, archive: Archive, entry: EntryId) {
+  require is_held(entry, desk.notebook, archive)
+  claim life.mentions_in(desk.notebook.held(archive.records)).has(entry)
 }
 
 fn explain(refusal: Refusal) -> error.Error {

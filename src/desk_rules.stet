@@ -2,7 +2,8 @@
 // don't call the desk's own methods, so that a slip in one of those isn't in its rule too.
 import ./archive { Archive }
 import ./desk { Desk }
-import ./notebook { Search }
+import ./notebook { Notebook, Search }
+import ./records { EntryId }
 import ./study { Study }
 
 fn searches_on(desk: read Desk?) -> [Search] {
@@ -24,4 +25,19 @@ pub fn finds_what_was_ordered(was: read Desk?, now: Desk, archive: Frozen<Archiv
     at < searches_on(was).size
       or (archive is some(shelves) and search.found == search.query.find(shelves))
   }
+}
+
+// Entries that were there before are still held, since searches stay and archives don't change.
+pub fn takes_only_held_entries(was: read Desk?, now: Desk, archive: Frozen<Archive>?) -> Bool {
+  every entry, _ in now.tree.owners {
+    was?.tree.owners.has(entry) == true
+      or (archive is some(shelves) and is_held(entry, now.notebook, shelves))
+  }
+}
+
+pub fn is_held(entry: EntryId, notebook: Notebook, archive: Archive) -> Bool {
+  archive.records.any(record => {
+    record.entries.any(it => it.id == entry)
+      and notebook.searches.any(it => it.found.has(record.id))
+  })
 }

@@ -11,6 +11,10 @@ const longest_life = 105
 pub data Mention { entry: Entry, record: RecordId, year: Int, is_census: Bool }
 
 pub fn mentions_in(held: [Record]) -> Map<EntryId, Mention> {
+  claim every record in held {
+    every entry in record.entries { result.has(entry.id) }
+  }
+
   var mentions = Map<EntryId, Mention>()
   for record in held {
     is_census = record.register is :census

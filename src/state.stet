@@ -161,6 +161,13 @@ pub State is saved_state.Stored {
     kept_true_finds = tx.keeps_rule("a search finds just what it asked for", true_finds)
     proved require kept_true_finds
 
+    only_held = all_desk_changes(before, after, reader, (study_id, was, now) => {
+      desk_rules.takes_only_held_entries(was, now, archives.get(study_id))
+    })
+
+    kept_only_held = tx.keeps_rule("a tree takes only entries that its player holds", only_held)
+    proved require kept_only_held
+
     stays_closed = studies.all_changes(before.studies, (_, was, now) => {
       was?.is_closed != true or now?.is_closed != false
     })

@@ -221,3 +221,16 @@ test "a search finds just what it asked for" {
       == "a search finds just what it asked for"
   }
 }
+
+test "a tree takes only entries that its player holds" {
+  (shelves, _) = generated(1)
+  was = desk_with([search_for(shelves, 0)])
+  (held, unordered) = (shelves.records[0].entries[0].id, shelves.records[1].entries[0].id)
+  var now = copy was
+  now.tree.put_person("john", [held])
+  expect edit_desk(shelves, was, now) is none
+
+  now.tree.put_person("john", [held, each(unordered, -1)])
+  expect edit_desk(shelves, was, now) == "a tree takes only entries that its player holds"
+  expect edit_desk(shelves, none, now) == "a tree takes only entries that its player holds"
+}

@@ -45,6 +45,7 @@ pub fn Tree.put_person(edit self, label: Label, entries: [EntryId]) {
 // They leave their households, and their entries are free to be given to someone else.
 pub fn Tree.remove_person(edit self, label: Label) {
   claim not @people.has(label)
+  claim every entry, owner in @owners { (old @owners).get(entry) == owner }
   claim every entry, owner in old @owners { owner == label or @owners.get(entry) == owner }
 
   @owners.retain((_, owner) => owner != label)
