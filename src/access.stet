@@ -4,13 +4,15 @@ import error
 import server/http
 import server/private_rows { Private, Reader }
 import server/saved_state { Tx }
-import ./archive { AnswerKey }
+import ./archive { AnswerKey, Archive }
 import ./desk { Desk }
 import ./scoring
 import ./state { State }
 
 // Who is asking. The field is private, so that handlers can't read a row themselves.
 pub check Viewer { reader: Reader }
+
+pub spec fn Viewer.id(self) -> Text { @reader.owner }
 
 pub fn viewer_for(caller: http.SignedIn<Text>) -> Viewer {
   claim result.reader.owner == caller.id
@@ -43,13 +45,23 @@ pub fn answer_key(state: State, study_id: Str) -> Frozen<AnswerKey> {
   stored.read(private_rows.read_as(study_id)) else panic("a study owns its answers")
 }
 
+// The same goes for the records that a player hasn't ordered.
+pub fn whole_archive(state: State, study_id: Str) -> Frozen<Archive> {
+  claim if succeeds {
+    state.studies.row(study_id) is some(study) and study.is_closed
+  }
+
+  if not error.found(state.studies.get(study_id)).is_closed { fail still_open() }
+  state.archive_of(study_id)
+}
+
 // Each player's name and points. That's all that anyone else ever learns of their desk.
 pub fn final_points(state: State, study_id: Str) -> List<(Text, Int)> {
   claim if succeeds {
     state.studies.row(study_id) is some(study) and study.is_closed
   }
 
-  (key, archive) = (answer_key(state, study_id), state.archive_of(study_id))
+  (key, archive) = (answer_key(state, study_id), whole_archive(state, study_id))
   error.found(state.studies.get(study_id)).players.map((player, name) => {
     desk = desk_of(state, Viewer { reader: private_rows.read_as(player) }, study_id)
     (copy name, scoring.score(desk.tree, archive, key).points())

@@ -12,8 +12,10 @@ import server/private_rows
 import server/saved_state
 import ./access
 import ./accounts
+import ./reading_room
 import ./result_routes
 import ./search_routes
+import ./secrecy
 import ./state { database }
 import ./study_routes
 import ./tree_routes
@@ -26,6 +28,17 @@ claim never uses private_rows.read_as except [
   access.answer_key,
   access.final_points,
   state.State.rules,
+]
+
+// Until then, an archive can only be read through reading_room.stet. secrecy.stet proves that its
+// functions give nothing away, so add any new one there too.
+claim never uses state.State.archive_of except [
+  reading_room.catalog,
+  reading_room.held_records,
+  reading_room.warnings_for,
+  reading_room.put_person,
+  reading_room.order,
+  access.whole_archive,
 ]
 
 fn add_routes(edit router: http.Router<Text>) {

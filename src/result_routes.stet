@@ -41,7 +41,7 @@ data ScoreView is Json {
 fn own_score(caller: SignedIn<Text>, request: Request, id: Str) -> ScoreView {
   database.read(request, state => {
     desk = access.desk_of(state, access.viewer_for(caller), id)
-    score = scoring.score(desk.tree, state.archive_of(id), access.answer_key(state, id))
+    score = scoring.score(desk.tree, access.whole_archive(state, id), access.answer_key(state, id))
     ScoreView {
       points: score.points(),
       possible_points: score.possible_points(),
@@ -68,7 +68,7 @@ data FamilyView is Json { people: List<PersonView>, records: List<Record> }
 fn real_family(_: SignedIn<Text>, request: Request, id: Str) -> FamilyView {
   database.read(request, state => {
     people = people_in(access.answer_key(state, id))
-    FamilyView { people, records: state.archive_of(id).records }
+    FamilyView { people, records: access.whole_archive(state, id).records }
   })
 }
 

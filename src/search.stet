@@ -23,7 +23,7 @@ fn is_indexed_under(entry: Entry, name: Forename) -> Bool {
     and name.is_known_as(entry.forename)
 }
 
-fn Query.matches(self, record: Record) -> Bool {
+pub fn Query.matches(self, record: Record) -> Bool {
   if not @covers(record.register, record.parish, record.year, record.year) { return false }
   name = @forename else return true
   record.entries.any(entry => is_indexed_under(entry, name))

@@ -4,6 +4,7 @@ import server/http { Request, Response, SignedIn }
 import server/verbs { Verbs }
 import ./access
 import ./notebook { day_of }
+import ./reading_room
 import ./records { Record, RecordId }
 import ./search { Query }
 import ./state { database }
@@ -18,14 +19,13 @@ data Delivery is Json { searches_left: Int, records: List<Record> }
 
 fn order(caller: SignedIn<Text>, request: Request, id: Str, query: Query) -> Response {
   database.write(request, caller, (state, tx) => {
-    archive = state.archive_of(id)
-    access.edit_desk(edit state, tx, id, desk => {
-      search = desk.order(archive, query, tx.now)
-      http.json_of(200, Delivery {
-        searches_left: desk.notebook.searches_left(day_of(tx.now)),
-        records: search.found.map(found => archive.records[found]),
-      })
+    receipt = reading_room.order(edit state, tx, id, query)
+    held = reading_room.held_records(state, access.writer_for(tx), id)
+    delivered = receipt.found.map(found => {
+      held.first_where(it => it.id == found) else panic("what a search found is held")
     })
+
+    http.json_of(200, Delivery { searches_left: receipt.searches_left, records: delivered })
   })
 }
 
@@ -47,8 +47,7 @@ data RecordList is Json { records: List<Record> }
 
 fn list_records(caller: SignedIn<Text>, request: Request, id: Str) -> RecordList {
   database.read(request, state => {
-    desk = access.desk_of(state, access.viewer_for(caller), id)
-    held = desk.notebook.held(state.archive_of(id).records)
+    held = reading_room.held_records(state, access.viewer_for(caller), id)
     RecordList { records: held.sorted_by(record => record.year) }
   })
 }

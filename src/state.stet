@@ -25,7 +25,7 @@ pub type State {
   pub studies: store.Table<Text, Study, store.InMemory, StudyIndexes> = store.Table(),
 
   // These are found by their study's id, which is also the owner of an answer key.
-  pub archives: store.Table<Text, Frozen<Archive>> = store.Table(),
+  archives: store.Table<Text, Frozen<Archive>> = store.Table(),
   pub answer_keys: store.Table<Text, Private<Frozen<AnswerKey>>> = store.Table(),
 
   // By study and player.
@@ -36,8 +36,25 @@ pub State is store.Tables
 
 pub const database = saved_state.Database<State>.new()
 
+// Only the functions that main.stet lists may call this.
 pub fn State.archive_of(self, study_id: Str) -> Frozen<Archive> {
   error.found(@archives.get(study_id))
+}
+
+pub spec fn State.stored_archive(self, study_id: Str) -> Frozen<Archive>? {
+  @archives.row(study_id)
+}
+
+pub fn State.add_study(
+  edit self,
+  id: Str,
+  take study: Study,
+  archive: Frozen<Archive>,
+  key: Frozen<AnswerKey>,
+) {
+  @studies.insert(id, study)
+  @archives.insert(id, archive)
+  @answer_keys.insert(id, Private(id, key))
 }
 
 pub fn State.enroll(edit self, tx: Tx, study_id: Str) {

@@ -4,11 +4,11 @@ import error
 import json { Json }
 import server/http { Created, Reply, Request, Response, SignedIn }
 import server/jobs
-import server/private_rows { Private }
 import server/saved_state { Tx }
 import server/verbs { Verbs }
 import ./access
-import ./archive { Volume }
+import ./archive
+import ./reading_room { Catalog }
 import ./state { State, database }
 import ./study { Allowance, Study, Title }
 
@@ -83,9 +83,7 @@ fn open(caller: SignedIn<Text>, request: Request, new: NewStudy) -> Response {
       closes_at: tx.now + 24h * new.days,
     }
 
-    state.studies.insert(id, study)
-    state.archives.insert(id, invented)
-    state.answer_keys.insert(id, Private(id, answer_key))
+    state.add_study(id, study, invented, answer_key)
     state.enroll(tx, id)
     Created(view_of(state, id)).respond()
   })
@@ -126,11 +124,6 @@ fn leave(caller: SignedIn<Text>, request: Request, id: Str) -> Response {
   })
 }
 
-data Catalog is Json { surname: Text, volumes: List<Volume> }
-
 fn catalog(_: SignedIn<Text>, request: Request, id: Str) -> Catalog {
-  database.read(request, state => {
-    shelves = state.archive_of(id)
-    Catalog { surname: shelves.surname, volumes: shelves.volumes }
-  })
+  database.read(request, state => reading_room.catalog(state, id))
 }

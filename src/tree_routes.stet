@@ -5,6 +5,7 @@ import server/verbs { Verbs }
 import ./access
 import ./household { Household }
 import ./label { Label }
+import ./reading_room
 import ./records { EntryId }
 import ./state { database }
 import ./warnings { Warning }
@@ -31,8 +32,7 @@ data WarningList is Json { warnings: List<Warning> }
 
 fn list_warnings(caller: SignedIn<Text>, request: Request, id: Str) -> WarningList {
   database.read(request, state => {
-    desk = access.desk_of(state, access.viewer_for(caller), id)
-    WarningList { warnings: desk.warnings(state.archive_of(id)) }
+    WarningList { warnings: reading_room.warnings_for(state, access.viewer_for(caller), id) }
   })
 }
 
@@ -46,8 +46,7 @@ fn put_person(
   person: PersonBody,
 ) -> Response {
   database.write(request, caller, (state, tx) => {
-    archive = state.archive_of(id)
-    access.edit_desk(edit state, tx, id, desk => desk.put_person(archive, label, person.entries))
+    reading_room.put_person(edit state, tx, id, label, person.entries)
     http.empty(204)
   })
 }
