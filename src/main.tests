@@ -3,13 +3,15 @@ import json
 import tasks
 import server/access_test { Customer }
 import server/request_search
+import server/rules
 import server/scenarios {
   Reply, TestClient, anonymous, as_user, day, kill, move_clock, start, wait,
 }
 import server/two_worlds
-import ./archive { Volume }
-import ./records { EntryId, Record }
+import ./archive { Archive, Volume }
+import ./records { Entry, EntryId, Record, Register }
 import ./search { Query }
+import ./study { Study }
 
 fn with_server(scenario: fn()) { scenarios.run(main, scenario) }
 
@@ -398,6 +400,95 @@ test "nobody else can tell what Ann has done in a study that they share" with sc
       _ = ann.post("{study}/searches", query)
       put_person(ann, study, "john", [])
     })
+  })
+}
+
+// Given "whole" or "thinned", this adds that study and exits. Otherwise it's the real server.
+fn rigged_main() -> u8 {
+  [world] = Env.args() else return main()
+  add_rigged_study(is_whole: world == "whole") catch _ { return 1 }
+  0
+}
+
+fn rigged_volume(register: Register) -> Volume {
+  Volume { register, parish: :aldwick, from: 1700, to: 1724, survives: register is not :marriages }
+}
+
+// Both have the same catalog and one baptism, but only the whole one has a burial, which is
+// entry 2. Their real families differ too.
+fn add_rigged_study(is_whole: Bool) {
+  john = Entry { id: 0, role: :infant, forename: "John", surname: "Q.", sex: :male }
+  entries: List<Entry> = [john, Entry { ..john, id: 1, role: :father }]
+  baptism = Record { id: 0, register: :baptisms, parish: :aldwick, year: 1710, entries }
+  burial = Record {
+    ..baptism,
+    id: 1,
+    register: :burials,
+    entries: [Entry { ..john, id: 2, role: :deceased }],
+  }
+
+  shelves = Frozen.of(Archive {
+    surname: "Q.",
+    volumes: Register.all.map(rigged_volume),
+    records: if is_whole { [baptism, burial] } else { [baptism] },
+  })
+
+  answers = Frozen.of(archive.generate(if is_whole { 1 } else { 2 }).1)
+  with saved_state.Store = database.open() {
+    database.change(rules.no_caller(), (state, tx) => {
+      study = Study {
+        title: "Rigged",
+        convener: tx.user_id,
+        searches_per_day: 1,
+        closes_at: tx.now + 24h,
+      }
+
+      state.add_study("rigged", study, shelves, answers)
+    })
+  }
+}
+
+// Ann reads the burials, so she can tell which study this has added.
+fn rig_study(world: Str, ann: TestClient) -> Reply {
+  kill()
+  expect scenarios.run_command(world).exit_code == 0
+  start([])
+  expect ann.post("/studies/rigged/players", "").status() == 200
+  search_rigged(ann, :burials)
+}
+
+fn search_rigged(player: TestClient, register: Register) -> Reply {
+  player.post("/studies/rigged/searches", query_for(rigged_volume(register)))
+}
+
+fn with_rigged_server(scenario: fn()) { scenarios.run(rigged_main, scenario) }
+
+test "before the close, nobody can tell what's in the records that they haven't ordered"
+    with scenarios {
+  set_time_limit(3m)
+  two_worlds.run(with_rigged_server, worlds => {
+    (ann, bo, study) = (sign_up("ann"), sign_up("bo"), "/studies/rigged")
+    _ = worlds.secretly_either(
+      owner: ann,
+      outsiders: [bo, anonymous()],
+      () => rig_study("whole", ann),
+      () => rig_study("thinned", ann),
+    )
+
+    expect bo.post("{study}/players", "").status() == 200
+    expect search_rigged(bo, :marriages).text_at("error") == "no_volume"
+    expect search_rigged(bo, :baptisms).int_at("records.size") == 1
+    expect search_rigged(bo, :burials).text_at("error") == "no_searches_left"
+    expect put_person(bo, study, "john", [2]).text_at("error") == "not_held"
+    expect put_person(bo, study, "john", [0, 1]).status() == 204
+    expect bo.get("{study}/warnings").int_at("warnings.size") > 0
+  })
+}
+
+test "opening a study tells its convener no more than anyone can read" with scenarios {
+  with_server(() => {
+    opened = sign_up("ann").post("/studies", generous)
+    expect opened.body == sign_up("bo").get("/studies/{opened.text_at("id")}").body
   })
 }
 
