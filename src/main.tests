@@ -388,6 +388,35 @@ test "the answers and the scores come out at the close, and not before" with sce
   })
 }
 
+test "the score and the standings show a player's losses, and the total that was possible"
+    with scenarios {
+  with_server(() => {
+    (ann, bo) = (sign_up("ann"), sign_up("bo"))
+    study = open_study(ann, generous)
+    expect bo.post("{study}/players", "").status() == 200
+    baptism = find_baptism(ann, study)
+    expect put_person(ann, study, "child", [baptism.entries[0].id]).status() == 204
+    expect put_person(ann, study, "father", [baptism.entries[1].id]).status() == 204
+    expect ann.put("{study}/households/h", `{"husband":"child","children":["father"]}`).status()
+      == 204
+    expect ann.post("{study}/close", "").status() == 200
+
+    expect bo.get("{study}/standings").json_at("standings")
+      == `[{"place":1,"player":"bo","points":0},{"place":2,"player":"ann","points":-2}]`
+
+    (score, family) = (ann.get("{study}/score"), json.parse(ann.get("{study}/family").body))
+    expect score.int_at("points") == -2 and score.int_at("joins") == 0
+    expect score.json_at("wrong") == `[{"first":"child","bond":"parent_of","second":"father"}]`
+
+    var joins = 0
+    for person in family.at("people").items() {
+      joins += max(person.at("entries").decode<List<EntryId>>().size - 1, 0)
+    }
+
+    expect score.int_at("possible_points") == joins + 2 * score.int_at("missed.size")
+  })
+}
+
 // This runs in two worlds, and Ann does her research in only one. Then Bo and a guest try every
 // route, and the test fails if they're sent anything different.
 test "nobody else can tell what Ann has done in a study that they share" with scenarios {
@@ -502,8 +531,9 @@ fn set_up_customer(name: Str) -> Customer {
     // These two entries can't be one person, so there's a warning to read.
     entries = find_baptism(owner, study).entries[..2].map(entry => entry.id)
     _ = put_person(owner, study, name, entries)
-    _ = put_person(owner, study, "child", [])
-    household = json.object().put("wife", name).put("children", ["child"]).finish()
+    children: List<Text> = ["elder", "younger"]
+    for child in children { _ = put_person(owner, study, child, []) }
+    household = json.object().put("wife", name).put("children", children).finish()
     _ = owner.put("{study}/households/{name}", household)
   }
 
