@@ -14,12 +14,15 @@
   outright, even if nothing settles which John that record means.
 
 ## Rules that must always hold
-1. An entry belongs to at most one person in my tree.
+1. An entry belongs to at most one person in my tree, and my tree has only entries that I hold.
 2. Nobody in my tree is their own ancestor.
-3. My warnings come only from records that I hold, and never give away the rest.
+3. My warnings come only from records that I hold, and until the close no reply or refusal gives
+   away the rest.
 4. My score never demands a relationship for which no record survived.
-5. Nobody gets more searches in a day than the study allows.
-6. Nobody sees the real family before the close, and no tree changes after it.
+5. Nobody gets more searches in a day than the study allows. That allowance never changes, and the
+   deadline is never put off.
+6. Nobody sees the real family before the close, and no tree changes after it. Only the convener can
+   bring the close forward.
 7. Nobody else can see or change my searches or my tree. They see only my name and my final points.
 
 ## Other rules

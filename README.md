@@ -103,22 +103,51 @@ Proved:
   another.
 - Nobody in a tree is their own ancestor, through any number of generations. That's checked on every
   call that saves a household. That only real loops are refused is tested against a plain model.
-- A tree's warnings are the same whatever the archive has besides the records that the player's
-  searches found.
-- Each relationship that a score lists as found or missed is stated by a record in the archive, and
-  no true relationship is listed as wrong. Which roles state which relationship, who each person is
-  taken to be, and the adding up of points are only tested.
-- A player never has more searches on one day than their allowance, and isn't refused one for that
-  reason before it's spent. Working out the day, and taking the allowance from the study, are only
-  tested.
-- The real family can't be read from the store until the study has closed.
 - A written age is never further out than the warnings allow for.
+- A search is refused only if it's new, and its volumes are lost or the day's allowance is spent. A
+  person is refused only for an entry that isn't held or is someone else's, or for a full tree. Those
+  two are proved of a player's desk. That a valid request gets to the desk is only tested.
 
-Checked at run time, on every change: an archive has no record from a lost volume and is never
-rewritten, players change only their own searches and trees, those don't change after the close, and
-a closed study never reopens.
+Proved of every route and job, and also checked on every change (src/state.stet):
+- A player never gets more searches on one UTC day than the study allows. Their notebook has the
+  study's allowance, each search is dated by the day on which it's saved, and none is ever lost or
+  altered. A desk can't be deleted before the close, except with its account.
+- A tree takes only entries from records that its player's searches found, and a search is saved
+  with just the records that match it. Which records match is only tested.
+- A study keeps its convener and allowance, its deadline is never put off, only its convener ends
+  it early, and it never reopens.
+- Players change only their own searches and trees, and after the close can only delete them.
+- An archive and its answers are never rewritten, and last as long as their study.
 
-Only tested: that the invented families are plausible, what each search finds, that a tree takes only
-entries that its player holds, which lives get a warning, that the real family gets no warnings and
-full marks, that players can't see each other's work, and that saved work survives crashes, disk
-faults and requests that race.
+Each of those is about one change, so none looks again at what was saved before the rule was added.
+
+Proved of what a player can learn (src/secrecy.stet):
+- The real family and the whole archive can't be read from the store until the study has closed.
+- Until then, a route can only get the catalog, the held records or the warnings, save a person, or
+  order a search. Each gives the same answer or refusal, whatever the real family is, and whatever
+  records the player hasn't ordered. A search that's accepted depends only on those that match it.
+
+That stops short of the HTTP reply, and of the request that invents the archive, which are only
+tested. It doesn't cover timing or panics, or what the held records imply: their ids give a rough
+idea of the archive's size.
+
+Proved of a score (src/scoring.stet):
+- It demands each relationship that a surviving record states, once, and no other. One is found
+  exactly if the tree draws it, and not by way of a duplicate.
+- Each false link is listed as wrong, once, and no true one is.
+- Each person is taken to be whoever most of their entries are about, and their other entries are
+  misplaced. Exactly one part of each real person earns for links, and no other part is larger.
+- The points add up as in the table above, and everyone is marked out of the same total.
+- Drawing or leaving out a true link that has no surviving record never changes the points.
+
+Which roles state which relationship, who wins a tie, that the points don't exceed that total, and
+putting them into the replies and the standings are only tested.
+
+All of these are about calls that don't panic, and take the store's library on trust.
+
+Only checked at run time: an archive has no record from a lost volume, a study has at most 100
+players, and a member is in at most 50 studies.
+
+Only tested: that the invented families are plausible, which lives get a warning, which people and
+entries it names, that the real family gets no warnings and full marks, that players can't see each
+other's work, and that saved work survives crashes, disk faults and requests that race.
