@@ -46,6 +46,7 @@ pub fn Score.possible_points(self) -> Int {
 }
 
 pub fn score(tree: Tree, archive: Archive, key: AnswerKey) -> Score {
+  // The other claims take each person to be who this says.
   claim identical(result.identities, identify(tree, key.subjects))
   claim identity.are_right(result.identities, tree, key.subjects)
 
@@ -88,6 +89,7 @@ pub fn score(tree: Tree, archive: Archive, key: AnswerKey) -> Score {
     it => drawn.has(it.relationship),
     it => is_shown(it.relationship, tree, identities),
   )
+
   Score {
     identities,
     possible_joins: key.subjects.size - Set.of(key.subjects).size,
@@ -117,7 +119,6 @@ pub proof fn unrecorded_links_change_no_points(
   if score(one, archive, key) returns ones
       and score(other, archive, key) returns others
       and attested(archive.records, key.subjects) returns demanded {
-    prove identical(ones.identities, others.identities)
     prove every each: Relationship {
       if each.is_stated_in(archive.records, key.subjects) {
         is_shown(each, one, ones.identities) == is_shown(each, other, ones.identities)
@@ -129,8 +130,6 @@ pub proof fn unrecorded_links_change_no_points(
       it => is_shown(it.relationship, one, ones.identities),
       it => is_shown(it.relationship, other, others.identities),
     )
-    prove identical(ones.found, others.found)
-    prove every link: Link { ones.wrong.count_of(link) == others.wrong.count_of(link) }
     same_links_same_size(ones.wrong, others.wrong)
   }
 }
