@@ -4,16 +4,21 @@ import ./fixtures { muddled_tree, true_tree }
 import ./records { Entry }
 
 // A record with one entry, for short.
-data Line { role: Role, year: Int, age: Int? = none, sex: Sex = :male }
+data Line { role: Role, year: Int, age: Int? = none, sex: Sex = :male, remarks: List<Text> = [] }
 
 fn he(role: Role, year: Int, age: Int? = none) -> Line { Line { role, year, age } }
 
 fn she(role: Role, year: Int, age: Int? = none) -> Line { Line { role, year, age, sex: :female } }
 
+fn late_husband(year: Int) -> Line {
+  Line { role: :husband_of_deceased, year, remarks: ["miller", "the late"] }
+}
+
 fn record_of(id: Int, line: Line) -> Record {
-  entry = Entry { id, role: line.role, forename: "J.", surname: "Q.", sex: line.sex, age: line.age }
-  register: records.Register = if line.role is :head | :child { :census } else { :baptisms }
-  Record { id, register, parish: :aldwick, year: line.year, entries: [entry] }
+  Line { role, year, age, sex, remarks } = line
+  entry = Entry { id, role, forename: "J.", surname: "Q.", sex, age, remarks }
+  register: records.Register = if role is :head | :child { :census } else { :baptisms }
+  Record { id, register, parish: :aldwick, year, entries: [entry] }
 }
 
 // The warnings for a tree in which "a" has the first entries and "b" has the second.
@@ -93,6 +98,26 @@ test "a couple are a man and a woman whose lives met" {
   expect kinds([he(:deceased, 1763)], [she(:infant, 1750)], couple) == [:lives_never_met]
   expect kinds([he(:infant, 1750)], [she(:deceased, 1763)], couple) == [:lives_never_met]
   expect kinds([she(:infant, 1750)], [he(:infant, 1750)], couple) == [:wrong_sex, :wrong_sex]
+}
+
+test "someone who died as a child was nobody's spouse or parent" {
+  baby = [he(:infant, 1828), he(:deceased, 1828, age: 0)]
+  role = each(Role.grooms_father, :brides_father, :father_of_deceased, :husband_of_deceased)
+  expect kinds(baby + [he(role, 1876)]).size == 1
+  expect kinds(baby, [she(:bride, 1831)], Household { husband: "a", wife: "b" }).size == 1
+  expect kinds(baby, [he(:deceased, 1857)], Household { husband: "a", children: ["b"] }).size == 1
+}
+
+test "a couple's lives have to meet even if neither has a burial" {
+  couple = Household { husband: "a", wife: "b" }
+  expect kinds([he(:infant, 1709)], [she(:infant, 1800)], couple) == []
+  expect kinds([he(:infant, 1709)], [she(:infant, each(1801, 1860))], couple) == [:lives_never_met]
+}
+
+test "a late husband had died by then" {
+  expect kinds([late_husband(1762), he(:father, 1763)]) == []
+  expect kinds([late_husband(1762), he(:father, each(1764, 1771))]) == [:alive_after_burial]
+  expect kinds([he(:husband_of_deceased, 1762), he(:father, 1771)]) == []
 }
 
 // In these two tests, most people also have an entry that has no bearing, and so mustn't be named.
