@@ -1,5 +1,6 @@
 import random
 import ./archive
+import ./dice { pick }
 import ./fixtures { muddled_tree, true_tree }
 import ./records { Entry }
 
@@ -203,4 +204,126 @@ test "the real family never gets a warning, whether all of its records are held 
     held = shelves.records[..if seed % 2 == 0 { shelves.records.size } else { 100 }]
     expect find(true_tree(key, held), held) == []
   }
+}
+
+// A plain model of what's possible, which tries every year of birth and of death. Keep it apart
+// from the code that it checks.
+data Span { born: Int, died: Int }
+
+fn Span.could_marry_in(self, year: Int) -> Bool { @born + 14 <= year <= @died }
+
+fn Span.could_have_child_in(self, year: Int, sex: Sex) -> Bool {
+  match sex {
+    :male => 14 <= year - @born <= 80 and year <= @died + 1 and @died - @born >= 14
+    :female => 14 <= year - @born <= 50 and year <= @died
+  }
+}
+
+fn Span.fits(self, line: Line) -> Bool {
+  Line { role, year, age, remarks, .. } = line
+  if age is some(stated) and (year - @born - stated).abs() > if stated < 15 { 1 } else { 5 } {
+    return false
+  }
+
+  if remarks.has("the late") and @died >= year { return false }
+
+  // For someone who is named beside a relative, the earliest that he could have had that child or
+  // married that wife is the year that asks least of him.
+  (fathered, married) = (max(@born + 14, year - 105), max(@born + 14, year - 105 + 14))
+  match role {
+    :infant => @born == year
+    :deceased => @died == year
+    :child | :lodger => @born <= year <= @died
+    :groom | :bride | :head | :wife => @could_marry_in(year)
+    :father => @could_have_child_in(year, :male)
+    :mother => @could_have_child_in(year, :female)
+    :grooms_father | :brides_father =>
+      fathered <= year - 14 and @could_have_child_in(fathered, :male)
+    :father_of_deceased => fathered <= year and @could_have_child_in(fathered, :male)
+    :husband_of_deceased => married <= year and @could_marry_in(married) and year - @born <= 185
+  }
+}
+
+// The longest life that fits these lines, for each year of birth that has one.
+fn possible_spans(lines: [Line]) -> List<Span> {
+  var spans = List<Span>()
+  for born in 1500..2000 {
+    if not lines.all(line => 0 <= line.year - born <= 200) { continue }  // This only saves time.
+    for died in reverse born..=born + 105 {
+      span = Span { born, died }
+      if lines.all(line => span.fits(line)) {
+        spans.push(span)
+        break
+      }
+    }
+  }
+
+  spans
+}
+
+fn could_be(first: [Span], second: [Span], household: Household) -> Bool {
+  if first.is_empty() or second.is_empty() { return false }
+  if household.children.has("b") {
+    sex: Sex = if household.husband == "a" { :male } else { :female }
+    return first.any(a => second.any(b => a.could_have_child_in(b.born, sex)))
+  }
+
+  household.wife is none or first.any(a => second.any(b => {
+    wedding = max(a.born, b.born) + 14
+    a.could_marry_in(wedding) and b.could_marry_in(wedding)
+  }))
+}
+
+// Most of the years are about one of the model's limits apart.
+fn draw_lines(edit rng: random.Rng, count: Int) -> List<Line> {
+  var lines = List<Line>()
+  for _ in 0..count {
+    gap = pick(edit rng, [0, 0, 14, 14, 28, 50, 80, 91, 105]) + rng.between(-2, 2)
+    near = if lines.is_empty() {
+      0
+    } else {
+      pick(edit rng, lines).year + pick(edit rng, [gap, -gap])
+    }
+
+    year = if 1700 <= near <= 1899 { near } else { rng.between(1700, 1899) }
+    role = pick(edit rng, if rng.chance(0.4) { [Role.infant, :deceased][..] } else { Role.all[..] })
+    has_age = role is :deceased | :groom | :bride | :head | :wife | :child | :lodger
+    lines.push(
+      if role is :husband_of_deceased and rng.chance(0.5) {
+        late_husband(year)
+      } else {
+        he(role, year, age: if has_age and rng.chance(0.4) { rng.below(90) } else { none })
+      }
+    )
+  }
+
+  lines
+}
+
+test "one person, a couple, or a parent and child, are warned about dates exactly if none fit" {
+  set_time_limit(2m)
+  households: List<Household> = [
+    Household {},
+    Household { husband: "a", wife: "b" },
+    Household { husband: "a", children: ["b"] },
+    Household { wife: "a", children: ["b"] },
+  ]
+
+  var rng = random.new(1), possible = 0, impossible = 0, misjudged = List<Text>()
+  for _ in 0..10_000 {
+    lines = draw_lines(edit rng, rng.between(1, 5))
+    cut = rng.between(0, min(lines.size, 3))
+    (first, second) = (lines[..cut], lines[cut..])
+    (firsts, seconds) = (possible_spans(first), possible_spans(second))
+    for household in households {
+      about_dates = kinds(first, second, household)
+        .filter(it => it is not :two_baptisms | :two_burials | :twice_in_a_census | :wrong_sex)
+      fits = could_be(firsts, seconds, household)
+      if about_dates.is_empty() != fits { misjudged.push("{first} {second} {household}") }
+      if fits { possible += 1 } else { impossible += 1 }
+    }
+  }
+
+  expect misjudged.first_items(2).join("; ") == ""
+  expect possible > 10_000 and impossible > 10_000
 }
