@@ -31,6 +31,9 @@
   volume survives is refused at no cost.
 - About one event in 25 was never written down, even where its volume survives.
 - A daughter who marries another surname leaves the records, and so do some single men.
+- Warnings take it that nobody lives past 105, or is a spouse or a parent before 14, that a mother
+  is at most 50 and a father 80, and that a father may die in the year before a birth.
+- "The late" counts as a death by that record's year, but the lack of it doesn't show that he lived.
 - An entry has to be taken from one person before it's given to another.
 - A person may have no entries. Their links then neither earn nor cost points.
 - A person may be a spouse in several households, but a child in only one. A household's children

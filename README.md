@@ -81,8 +81,9 @@ five years out, and a child's one. Trades help to tell namesakes apart. The cens
 show whole households, so they're a good place to start.
 
 **Warnings** point out two baptisms or burials, ages that can't agree, life after burial, parents
-too young, too old or dead, and the like. Each names the entries that it rests on. They don't stop
-you or cost points, and a tree with none can still be wrong.
+too young, too old or dead, spouses who died as children, and the like. Each names the entries that
+it rests on. They look at one person, one couple, or one parent and child at a time, and not along a
+chain of relatives. They don't stop you or cost points, and a tree with none can still be wrong.
 
 **Scoring** takes each of your people to be whoever most of their entries are really about.
 

@@ -36,6 +36,9 @@ pub data Entry {
   remarks: List<Text> = [],
 }
 
+// The remark on someone who had already died.
+pub const the_late = "the late"
+
 pub data Record {
   id: RecordId,
   register: Register,

@@ -143,7 +143,7 @@ fn remarks(edit rng: Rng, family: Family, event: Event, role: Role, who: PersonI
   }
 
   if role is :husband_of_deceased and person.died is some(died) and died < event.year {
-    written.push("the late")
+    written.push(records.the_late)
   }
 
   if event.what is :census(_, _) and event.year >= birthplaces_from {

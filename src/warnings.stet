@@ -15,6 +15,7 @@ pub type Kind =
   | mixed_sexes
   | no_year_of_birth
   | alive_after_burial
+  | died_too_young
   | wrong_sex
   | lives_never_met
   | parent_too_young
@@ -29,12 +30,13 @@ type Review { lives: Map<Label, Life> = Map(), warnings: List<Warning> = [] }
 
 pub fn find(tree: Tree, held: [Record]) -> List<Warning> {
   mentions = life.mentions_in(held)
+  spouses = Set.of(tree.households.values().flat_map(household => household.parents()))
   var review = Review {}
   for label, entries in tree.grouping() {
     own = entries.map(entry => mentions.get(entry) else panic("a tree has only held entries"))
     known = Life.from_mentions(own) else continue
     review.check_entries(label, own)
-    review.check_dates(label, known)
+    review.check_dates(label, known, is_spouse: spouses.has(label))
     review.lives[label] = known
   }
 
@@ -90,18 +92,24 @@ fn Review.check_entries(edit self, label: Label, mentions: [Mention]) {
   }
 }
 
-fn Review.check_dates(edit self, label: Label, known: Life) {
+fn Review.check_dates(edit self, label: Label, known: Life, is_spouse: Bool) {
   (earliest, latest) = (known.earliest_birth, known.latest_birth)
   if earliest.year > latest.year {
     message = "{label} was born by {latest.year}, yet not before {earliest.year}."
-    @warn(:no_year_of_birth, [label], [latest.entry, earliest.entry], message)
+    @warn(:no_year_of_birth, [label], latest.entries + earliest.entries, message)
   }
 
-  if known.burial is some(burial)
-      and known.last_seen_alive is some(seen)
-      and seen.year > burial.year {
-    message = "{label} was buried in {burial.year}, yet is alive in {seen.year}."
-    @warn(:alive_after_burial, [label], [burial.entry, seen.entry], message)
+  death = known.dead_by else return
+  seen = known.earliest_death
+  if seen.year > death.year {
+    message = "{label} was dead by {death.year}, yet has to be alive in {seen.year}."
+    @warn(:alive_after_burial, [label], death.entries + seen.entries, message)
+  } else if death.year - earliest.year < youngest_parent
+      and (is_spouse or known.adulthood is not none) {
+    var evidence = earliest.entries + death.entries
+    if known.adulthood is some(entry) { evidence.push(entry) }
+    message = "{label} was dead by {death.year}, too young to be a spouse or a parent."
+    @warn(:died_too_young, [label], evidence, message)
   }
 }
 
@@ -127,11 +135,11 @@ fn Review.check_sex(edit self, spouse: Label, sex: Sex) {
 }
 
 fn Review.check_couple(edit self, first: Label, second: Label) {
-  burial = @lives.get(first)?.burial else return
+  death = @lives.get(first)?.latest_death() else return
   birth = @lives.get(second)?.earliest_birth else return
-  if burial.year < birth.year + youngest_parent {
-    message = "{first} was buried in {burial.year}, before {second} was old enough to marry."
-    @warn(:lives_never_met, [first, second], [burial.entry, birth.entry], message)
+  if death.year < birth.year + youngest_parent {
+    message = "{first} was dead by {death.year}, before {second} was old enough to marry."
+    @warn(:lives_never_met, [first, second], death.entries + birth.entries, message)
   }
 }
 
@@ -142,20 +150,20 @@ fn Review.check_parent(edit self, parent: Label, sex: Sex, child: Label) {
 
   if latest.year - elder_earliest.year < youngest_parent {
     message = "{parent} wasn't yet {youngest_parent} when {child} was born."
-    @warn(:parent_too_young, pair, [elder_earliest.entry, latest.entry], message)
+    @warn(:parent_too_young, pair, elder_earliest.entries + latest.entries, message)
   }
 
   oldest = if sex is :male { oldest_father } else { oldest_mother }
   if earliest.year - elder_latest.year > oldest {
     message = "{parent} was over {oldest} when {child} was born."
-    @warn(:parent_too_old, pair, [elder_latest.entry, earliest.entry], message)
+    @warn(:parent_too_old, pair, elder_latest.entries + earliest.entries, message)
   }
 
   // A child may be born in the year after their father's death.
   grace = if sex is :male { 1 } else { 0 }
-  if @lives.get(parent)?.burial is some(burial) and earliest.year > burial.year + grace {
-    message = "{parent} was buried in {burial.year}, too early to be a parent of {child}."
-    @warn(:born_after_burial, pair, [burial.entry, earliest.entry], message)
+  if @lives.get(parent)?.dead_by is some(death) and earliest.year > death.year + grace {
+    message = "{parent} was dead by {death.year}, too early to be a parent of {child}."
+    @warn(:born_after_burial, pair, death.entries + earliest.entries, message)
   }
 }
 

@@ -104,9 +104,21 @@ test "a couple are a man and a woman whose lives met" {
 test "someone who died as a child was nobody's spouse or parent" {
   baby = [he(:infant, 1828), he(:deceased, 1828, age: 0)]
   role = each(Role.grooms_father, :brides_father, :father_of_deceased, :husband_of_deceased)
-  expect kinds(baby + [he(role, 1876)]).size == 1
-  expect kinds(baby, [she(:bride, 1831)], Household { husband: "a", wife: "b" }).size == 1
-  expect kinds(baby, [he(:deceased, 1857)], Household { husband: "a", children: ["b"] }).size == 1
+  expect evidence(baby + [he(role, 1876)]) == ["died_too_young a [0, 1, 2]"]
+  expect evidence(baby, [she(:bride, 1831)], Household { husband: "a", wife: "b" })
+    == ["died_too_young a [0, 1]"]
+  expect evidence(baby, [he(:deceased, 1857)], Household { husband: "a", children: ["b"] })
+    == ["died_too_young a [0, 1]"]
+}
+
+test "someone who grew up was born at least 14 years before their burial" {
+  (fathered, grown) =
+    (Household { husband: "a", children: ["b"] }, [he(:deceased, 1800), he(:brides_father, 1840)])
+  expect evidence([he(:infant, 1772)], grown, fathered) == []
+  expect evidence([he(:infant, 1773)], grown, fathered) == ["parent_too_young a b [0, 1, 2]"]
+
+  // His father isn't blamed if he can't have grown up at all.
+  expect kinds([he(:infant, 1773)], grown + [he(:infant, 1799)], fathered) == [:died_too_young]
 }
 
 test "a couple's lives have to meet even if neither has a burial" {
@@ -225,7 +237,7 @@ fn Span.fits(self, line: Line) -> Bool {
     return false
   }
 
-  if remarks.has("the late") and @died >= year { return false }
+  if remarks.has("the late") and @died > year { return false }
 
   // For someone who is named beside a relative, the earliest that he could have had that child or
   // married that wife is the year that asks least of him.
