@@ -214,6 +214,15 @@ pub State is saved_state.Stored {
       tx.keeps_rule("only its convener ends a study early", ended_by_convener)
     proved require kept_ended_by_convener
 
+    // Deleting a study takes everyone out of it, so this also keeps it for as long as they stay.
+    others_stay = studies.all_changes(before.studies, (_, was, now) => {
+      earlier = was else return true
+      earlier.players.all((id, _) => id == tx.user_id or now?.players.has(id) == true)
+    })
+
+    kept_others_stay = tx.keeps_rule("nobody takes another player out of a study", others_stay)
+    proved require kept_others_stay
+
     // A request may break these, so they have messages, and get 409.
     has_room = studies.all_new_values(before.studies, it => it.players.size, size => size <= 100)
     tx.guard_rule("a study has at most 100 players", has_room, message: "This study is full.")

@@ -145,6 +145,19 @@ test "only its convener ends a study early, and anyone may at its deadline" {
   })
 }
 
+test "nobody takes another player out of a study, or deletes it from under them" {
+  rule = "nobody takes another player out of a study"
+  expect edit_study("bo", study => study.players.retain((id, _) => id != "bo")) is none
+  expect edit_study("ann", study => study.players.retain((id, _) => id != "bo")) == rule
+
+  var before = State {}
+  add_study(edit before, "alone", ["ann"])
+  add_study(edit before, "shared", ["ann", "bo"])
+  expect is_allowed(before, "ann", state => state.studies.remove("alone"))
+  expect broken_rule(before, "bo", state => state.studies.remove("alone")) == rule
+  expect broken_rule(before, each("ann", "bo"), state => state.studies.remove("shared")) == rule
+}
+
 test "an archive and its answers last as long as their study" {
   rule = "an archive and its answers last as long as their study"
   (invented, key) = generated(1)
