@@ -31,6 +31,9 @@ pub fn Query.matches(self, record: Record) -> Bool {
 
 // This depends only on the catalog, so refusing such a search tells a player nothing new.
 pub fn Query.has_nothing_to_read(self, archive: Archive) -> Bool {
+  // It never keeps a player from a record.
+  claim if result { not archive.records.any(record => @matches(record)) }
+
   not archive.volumes.any(it => it.survives and @covers(it.register, it.parish, it.from, it.to))
 }
 
