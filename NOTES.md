@@ -12,6 +12,9 @@
   the players of a study are scored out of the same total, and a short study can't reach it.
 - **Must the evidence be conclusive?** A relationship is demanded if a surviving record states it
   outright, even if nothing settles which John that record means.
+- **Should warnings follow a chain of relatives?** Here they don't, so a man can be younger than his
+  grandson if the person between them has no entries. REVIEWS.md has this and five more choices for
+  the owner.
 
 ## Rules that must always hold
 1. An entry belongs to at most one person in my tree, and my tree has only entries that I hold.
@@ -23,7 +26,8 @@
    deadline is never put off.
 6. Nobody sees the real family before the close, and no tree changes after it. Only the convener can
    bring the close forward.
-7. Nobody else can see or change my searches or my tree. They see only my name and my final points.
+7. Nobody else can see or change my searches or my tree, or take me out of a study. They see only my
+   name and my final points.
 
 ## Other rules
 - A day begins at midnight UTC, and unused searches don't carry over. One too many gets 429.

@@ -104,10 +104,11 @@ Proved:
   another.
 - Nobody in a tree is their own ancestor, through any number of generations. That's checked on every
   call that saves a household. That only real loops are refused is tested against a plain model.
-- A written age is never further out than the warnings allow for.
-- A search is refused only if it's new, and its volumes are lost or the day's allowance is spent. A
-  person is refused only for an entry that isn't held or is someone else's, or for a full tree. Those
-  two are proved of a player's desk. That a valid request gets to the desk is only tested.
+- Rounding keeps an age within a set margin. That the warnings allow for it is only tested.
+- A search is refused only if it's new, and either the day's allowance is spent, or its volumes are
+  lost and it would have found nothing. A person is refused only for an entry that isn't held or is
+  someone else's, or for a full tree. Those two are proved of a *desk*, which is one player's searches
+  and tree. That a valid request gets to the desk is only tested.
 
 Proved of every route and job, and also checked on every change (src/state.stet):
 - A player never gets more searches on one UTC day than the study allows. Their notebook has the
@@ -117,6 +118,7 @@ Proved of every route and job, and also checked on every change (src/state.stet)
   with just the records that match it. Which records match is only tested.
 - A study keeps its convener and allowance, its deadline is never put off, only its convener ends
   it early, and it never reopens.
+- Nobody can take another player out of a study, or delete one that has another player in it.
 - Players change only their own searches and trees, and after the close can only delete them.
 - An archive and its answers are never rewritten, and last as long as their study.
 
@@ -128,27 +130,31 @@ Proved of what a player can learn (src/secrecy.stet):
   order a search. Each gives the same answer or refusal, whatever the real family is, and whatever
   records the player hasn't ordered. A search that's accepted depends only on those that match it.
 
-That stops short of the HTTP reply, and of the request that invents the archive, which are only
-tested. It doesn't cover timing or panics, or what the held records imply: their ids give a rough
-idea of the archive's size.
+Both trust src/state.stet and src/access.stet, where a new function could hand out the secrets
+without failing a proof. The HTTP reply, and the request that invents the archive, are only tested.
+Neither covers timing or panics, or what the held records imply: their ids give away roughly how
+large the archive is.
 
 Proved of a score (src/scoring.stet):
 - It demands each relationship that a surviving record states, once, and no other. One is found
   exactly if the tree draws it, and not by way of a duplicate.
-- Each false link is listed as wrong, once, and no true one is.
+- Each false link is listed as wrong, once, and no true one is. A link to someone with no entries
+  doesn't count as false, and nor does a true couple with the husband and wife swapped.
 - Each person is taken to be whoever most of their entries are about, and their other entries are
   misplaced. Exactly one part of each real person earns for links, and no other part is larger.
 - The points add up as in the table above, and everyone is marked out of the same total.
 - Drawing or leaving out a true link that has no surviving record never changes the points.
 
-Which roles state which relationship, who wins a tie, that the points don't exceed that total, and
-putting them into the replies and the standings are only tested.
+Which roles state which relationship, that the answers say truly who each entry is about, who wins a
+tie, that the points don't exceed that total, and putting them into the replies and the standings
+are only tested.
 
 All of these are about calls that don't panic, and take the store's library on trust.
 
 Only checked at run time: an archive has no record from a lost volume, a study has at most 100
 players, and a member is in at most 50 studies.
 
-Only tested: that the invented families are plausible, which lives get a warning, which people and
-entries it names, that the real family gets no warnings and full marks, that players can't see each
-other's work, and that saved work survives crashes, disk faults and requests that race.
+Only tested: that the invented families are plausible, which lives get a warning (for dates, against
+a model that tries every year of birth and death), which people and entries it names, that the real
+family gets no warnings and full marks, that players can't see each other's work, and that saved
+work survives crashes, disk faults and requests that race.
