@@ -1,0 +1,48 @@
+# Reviews
+
+## 2027-01-09: independent review
+
+### Bug, now fixed
+**Some impossible lives got no warning.** The spec promises one, and the built server sent
+`{"warnings":[]}` for each of these:
+
+| The tree | It now gets |
+|-|-|
+| A boy who was baptized and buried in 1828 is a groom's father in 1876, or a husband or a parent in a household | `died_too_young` |
+| A man who was baptized in 1709 marries a woman who was baptized in 1860 | `lives_never_met` |
+| "The late" husband at a burial in 1762 is the father at a baptism in 1771 | `alive_after_burial` |
+
+### Gaps in the claims
+Each was found by planting a slip that left everything proved. No player could reach one.
+- Closed: any change could delete a study that others were playing, or drop them from it.
+- Closed: a search could be refused for lost volumes though it had records to find.
+- Open, and in README.md: a new function in src/state.stet can hand out the archive, and the
+  warnings can ignore the margin on an age. Only tests would notice.
+
+### For the owner to decide
+Each was seen on the built server, and left as it is, since the spec doesn't settle it.
+1. **Should warnings follow a chain of relatives?** A man who was baptized in 1872 can be the
+   grandfather of one from 1709, or those two can be brothers, if the parent in between has no
+   entries. Catching that means solving the whole tree's dates at once, with longer lists of evidence.
+2. **Should sign-up stay open?** A second account gets its own searches, and so does deleting an
+   account and joining again under the same name. One stranger can also fill a study's 100 places,
+   and its convener can't remove them. Invitations would stop both.
+3. **Should a swapped husband and wife cost points?** A true couple who are the wrong way round earn
+   nothing and cost nothing. They do get `wrong_sex` warnings. The link could count as false instead.
+4. **Should final standings stay as they were?** A player who leaves after the close drops out of
+   them, so those below move up. Leaving is also the only way to get back under the limit of 50
+   studies.
+5. **Should names and titles be stricter?** "аnn", with a Cyrillic first letter, can sign up beside
+   "ann", and a title can be blank or hold control characters.
+6. **Does it matter that ids show the archive's size?** After 20 searches, the highest record id was
+   341, of 345 records. It says nothing about who is in them. Random ids would hide it.
+
+### Also tried, with nothing found
+- 20,000 generated families: no panic, and each real tree got full marks and no warning. They had
+  149 to 366 people, and at most 1,362 entries. The new warnings were tried on 10,000 of them.
+- Malformed and odd bodies, labels, ids and cursors, a reused idempotency key, paging through 151
+  studies, and a new member who takes a deleted convener's name.
+- 32 callers at once, racing for a day's searches, for one entry, and to close a ring of 30 ancestors.
+- A desk with 1,794 searches, 3,000 people and 1,000 households, in a study of 100 players. Each
+  reply that was timed took under 15 ms, and a restart took under 0.1 s.
+- Reordering a person's entries and then killing the server, since their order settles ties.
