@@ -1,21 +1,5 @@
 # Notes
 
-## Open questions
-- **What is an "entry"?** A baptism names three people, yet an entry belongs to at most one. So here
-  a *record* (a baptism, a marriage, a burial or a census return) has one *entry* for each person
-  whom it names.
-- **Who sets "a few searches a day", and "the close"?** Here any member may open a *study*, which is
-  one invented family with its own allowance and deadline, and any member may join it. Sign-up is
-  open, so someone with two accounts can read twice as much, though each tree takes only the entries
-  that its own account holds.
-- **Is "survived" about the archive, or about what a player ordered?** Here it's the archive, so all
-  the players of a study are scored out of the same total, and a short study can't reach it.
-- **Must the evidence be conclusive?** A relationship is demanded if a surviving record states it
-  outright, even if nothing settles which John that record means.
-- **Should warnings follow a chain of relatives?** Here they don't, so a man can be younger than his
-  grandson if the person between them has no entries. REVIEWS.md has this and five more choices for
-  the owner.
-
 ## Rules that must always hold
 1. An entry belongs to at most one person in my tree, and my tree has only entries that I hold.
 2. Nobody in my tree is their own ancestor.
@@ -30,6 +14,12 @@
    name and my final points.
 
 ## Other rules
+- An entry is one person as named in one record, so a baptism that names three people has three.
+- "Survived" is about the whole archive, and not what a player ordered. One record that states a
+  relationship is enough to demand it, even if nothing settles which John that record means.
+- Sign-up is open, and any member may open or join a study.
+- Names that look alike, such as "ann" with a Latin or a Cyrillic "a", are different names.
+- Ids may show roughly how large the archive is, but nothing of who is in it.
 - A day begins at midnight UTC, and unused searches don't carry over. One too many gets 429.
 - A search that finds nothing still counts. Repeating one exactly is free, and one for which no
   volume survives is refused at no cost.
@@ -49,6 +39,7 @@
 - A true couple with the husband and wife swapped neither earns nor costs points.
 - A score can be negative, and players who tie share a place.
 - Nobody can leave an open study, except by deleting their account.
+- A player who leaves after the close drops out of the standings.
 - A study outlasts its convener, and is deleted with its last player.
 - A study has at most 100 players, and a member is in at most 50 studies. A tree has at most 3,000
   people and 1,000 households, and a household 30 children.

@@ -13,6 +13,10 @@ people and households. At the close, their trees are scored against the real fam
 It listens on 127.0.0.1:8080, and keeps its data in data/. Set `HOST`, `PORT` and `DATA` to change
 those, and `HOSTS` to the names that it's served under.
 
+Sign-up is open. A second account gets its own searches, and so does one that's deleted and made
+again, and a convener can't keep anyone out of a study. So a society should serve this only to people
+whom it trusts.
+
 ## A short game
 
 ```sh

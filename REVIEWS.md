@@ -20,7 +20,8 @@ Each was found by planting a slip that left everything proved. No player could r
   warnings can ignore the margin on an age. Only tests would notice.
 
 ### For the owner to decide
-Each was seen on the built server, and left as it is, since the spec doesn't settle it.
+Each was seen on the built server, and left as it is, since the spec doesn't settle it. The owner has
+since answered all six, and NOTES.md has the rules.
 1. **Should warnings follow a chain of relatives?** A man who was baptized in 1872 can be the
    grandfather of one from 1709, or those two can be brothers, if the parent in between has no
    entries. Catching that means solving the whole tree's dates at once, with longer lists of evidence.
