@@ -53,6 +53,21 @@ test "a study's terms have to be in range" with scenarios {
   })
 }
 
+test "a title can't be blank or have a line break, and is kept as it was sent" with scenarios {
+  with_server(() => {
+    ann = sign_up("ann")
+    for title in ["", "   ", "a\nb"] {
+      refused = ann.post("/studies", json.object().put("title", title).finish())
+      expect refused.status() == 400
+      expect refused.text_at("error") == "bad_request" and refused.text_at("field") == "title"
+    }
+
+    expect ann.get("/studies").int_at("studies.size") == 0
+    expect ann.get(open_study(ann, `{"title":" Winter class "}`)).text_at("title")
+      == " Winter class "
+  })
+}
+
 test "each study has an archive of its own, which outlasts a restart" with scenarios {
   with_server(() => {
     ann = sign_up("ann")
