@@ -8,7 +8,7 @@ import ./archive { AnswerKey, Archive }
 import ./desk { Desk }
 import ./desk_rules
 import ./notebook { Notebook }
-import ./study { Study }
+import ./study { Study, is_legible }
 
 pub data StudyIndexes { player: store.Index<Text>, closes: store.Due }
 
@@ -117,6 +117,10 @@ pub State is saved_state.Stored {
     kept_true_convener =
       tx.keeps_rule("a study's convener is the member who opened it", true_convener)
     proved require kept_true_convener
+
+    legible = studies.all_new_values(before.studies, it => it.title, title => is_legible(title))
+    kept_legible = tx.keeps_rule("a new title is legible", legible)
+    proved require kept_legible
 
     is_fixed = archives.all_changes(before.archives, (_, was, now) => was is none or now is none)
       and answer_keys.all_changes(before.answer_keys, (_, was, now) => was is none or now is none)

@@ -33,6 +33,20 @@ test "a study's convener is the member who opened it" {
   expect not is_allowed(State {}, "bo", state => state.studies.insert("s", study_by("ann")))
 }
 
+test "a new title is legible, but a saved study keeps the one that it has" {
+  (rule, blank) =
+    ("a new title is legible", Study { ..study_by("ann"), title: each("   ", "a\nb") })
+  expect broken_rule(State {}, "ann", state => state.studies.insert("s", blank)) == rule
+  expect edit_study("ann", study => study.title = blank.title) == rule
+
+  var before = State {}
+  before.studies.insert("s", blank)
+  expect is_allowed(before, "ann", state => state.studies.put("s", Study {
+    ..blank,
+    is_closed: true,
+  }))
+}
+
 test "an archive and its answers are never rewritten" {
   (first, first_key) = generated(1)
   (second, second_key) = generated(2)
