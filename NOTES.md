@@ -20,6 +20,8 @@
 - Sign-up is open, and any member may open or join a study.
 - Names that look alike, such as "ann" with a Latin or a Cyrillic "a", are different names.
 - Ids may show roughly how large the archive is, but nothing of who is in it.
+- A new study's title can't be only white space or have a control character, as Unicode defines
+  those. It's kept as it was sent, and a study that's already saved keeps whatever title it has.
 - A day begins at midnight UTC, and unused searches don't carry over. One too many gets 429.
 - A search that finds nothing still counts. Repeating one exactly is free, and one for which no
   volume survives is refused at no cost.

@@ -122,6 +122,8 @@ Proved of every route and job, and also checked on every change (src/state.stet)
   with just the records that match it. Which records match is only tested.
 - A study keeps its convener and allowance, its deadline is never put off, only its convener ends
   it early, and it never reopens.
+- No study is given a title that's only white space or has a control character. Which characters
+  those are, and that such a request gets 400, are only tested.
 - Nobody can take another player out of a study, or delete one that has another player in it.
 - Players change only their own searches and trees, and after the close can only delete them.
 - An archive and its answers are never rewritten, and last as long as their study.

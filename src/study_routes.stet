@@ -10,7 +10,7 @@ import ./access
 import ./archive
 import ./reading_room { Catalog }
 import ./state { State, database }
-import ./study { Allowance, Study, Title }
+import ./study { Allowance, Study, Title, is_legible }
 
 pub fn add_routes(edit router: http.Router<Text>) {
   router.read("GET /studies", list)
@@ -64,7 +64,8 @@ fn show(_: SignedIn<Text>, request: Request, id: Str) -> StudyView {
 }
 
 type Days = Int where 1 <= it <= 90
-data NewStudy is Json { title: Title, days: Days = 14, searches_per_day: Allowance = 5 }
+type NewTitle = Title where is_legible(it), "can't be only white space, or have a control character"
+data NewStudy is Json { title: NewTitle, days: Days = 14, searches_per_day: Allowance = 5 }
 
 fn open(caller: SignedIn<Text>, request: Request, new: NewStudy) -> Response {
   // The seed is never stored or sent, since it would give the answers away.
