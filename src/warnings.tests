@@ -22,16 +22,33 @@ fn record_of(id: Int, line: Line) -> Record {
   Record { id, register, parish: :aldwick, year, entries: [entry] }
 }
 
+// A tree and its records. An entry's id is its position in `lines`.
+type Sketch { tree: Tree = Tree(), lines: List<Line> = [] }
+
+// Entries are numbered from 0 in the order given, and so are households.
+fn sketch(people: [(Label, List<Line>)], households: [Household]) -> Sketch {
+  var drawn = Sketch {}
+  for (label, lines) in people {
+    drawn.tree.put_person(label, List.filled_by(lines.size, at => drawn.lines.size + at))
+    drawn.lines.extend(lines)
+  }
+
+  for number, household in households { drawn.tree.put_household("{number}", household) }
+  drawn
+}
+
+fn Sketch.warnings(self) -> List<Warning> {
+  find(@tree, List.filled_by(@lines.size, id => record_of(id, @lines[id])))
+}
+
+// Each warning's kind, people and entries, the last two in sorted order.
+fn Sketch.summary(self) -> List<Text> {
+  @warnings().map(it => "{it.kind.name} {it.people.sorted().join(" ")} {it.entries.sorted()}")
+}
+
 // The warnings for a tree in which "a" has the first entries and "b" has the second.
-// Entries are numbered from 0, in that order.
 fn warnings_for(first: [Line], second: [Line], household: Household) -> List<Warning> {
-  lines = first + second
-  ids = List.filled_by(lines.size, id => id)
-  var tree = Tree()
-  tree.put_person("a", ids[..first.size])
-  tree.put_person("b", ids[first.size..])
-  tree.put_household("home", household)
-  find(tree, ids.map(id => record_of(id, lines[id])))
+  sketch([("a", copy first), ("b", copy second)], [household]).warnings()
 }
 
 fn kinds(first: [Line], second: [Line] = [], household: Household = Household {}) -> List<Kind> {
@@ -172,6 +189,82 @@ test "a warning about a household names the people concerned, and an entry of ea
     == ["born_after_burial a b [1, 4]"]
 }
 
+fn baptized(year: Int) -> List<Line> { [he(:infant, year)] }
+
+// "a" is the parent of "b" and "c", who are baptized in these years.
+fn siblings(parent: [Line], sex: Sex, first: Int, second: Int) -> Sketch {
+  var home = Household { children: ["b", "c"] }
+  if sex is :male { home.husband = "a" } else { home.wife = "a" }
+  sketch([("a", copy parent), ("b", baptized(first)), ("c", baptized(second))], [home])
+}
+
+test "a parent's children can't be too far apart, however little is known of the parent" {
+  expect siblings([she(:bride, 1831)], :female, 1776, 1853).summary()
+    == ["dates_cannot_fit a b c [1, 2]"]
+  expect siblings([], :female, 1800, 1836).summary() == []
+  expect siblings([], :female, 1800, 1837).summary() == ["dates_cannot_fit a b c [0, 1]"]
+  expect siblings([], :male, 1800, 1866).summary() == []
+  expect siblings([], :male, 1800, 1867).summary() == ["dates_cannot_fit a b c [0, 1]"]
+}
+
+fn grandchild_baptized(year: Int) -> Sketch {
+  sketch(
+    [("man", baptized(1800)), ("son", []), ("child", baptized(year))],
+    [
+      Household { husband: "man", children: ["son"] },
+      Household { husband: "son", children: ["child"] },
+    ],
+  )
+}
+
+test "a man is at least 28 years older than his grandchild" {
+  expect grandchild_baptized(1828).summary() == []
+
+  var drawn = grandchild_baptized(1827)
+  expect drawn.summary() == ["dates_cannot_fit child man son [0, 1]"]
+  drawn.tree.remove_household("1")
+  expect drawn.summary() == []
+}
+
+fn widows_child_baptized(year: Int) -> Sketch {
+  sketch(
+    [("man", [he(:infant, 1700), he(:deceased, 1740)]), ("wife", []), ("child", baptized(year))],
+    [Household { husband: "man", wife: "wife" }, Household { wife: "wife", children: ["child"] }],
+  )
+}
+
+test "a widow was old enough to marry before her husband died" {
+  expect widows_child_baptized(1776).summary() == []
+  expect widows_child_baptized(1777).summary() == ["dates_cannot_fit child man wife [1, 2]"]
+}
+
+test "separate slips in one family are each reported, without the relative who joins them" {
+  drawn = sketch(
+    [
+      ("father", []),
+      ("ann", []),
+      ("ann-1", baptized(1800)),
+      ("ann-2", baptized(1840)),
+      ("mary", []),
+      ("mary-1", baptized(1800)),
+      ("mary-2", baptized(1840)),
+    ],
+    [
+      Household { husband: "father", children: ["ann", "mary"] },
+      Household { wife: "ann", children: ["ann-1", "ann-2"] },
+      Household { wife: "mary", children: ["mary-1", "mary-2"] },
+    ],
+  )
+
+  expect drawn.summary()
+    == ["dates_cannot_fit ann ann-1 ann-2 [0, 1]", "dates_cannot_fit mary mary-1 mary-2 [2, 3]"]
+}
+
+test "a clash that has a kind of its own is reported once" {
+  expect kinds(baptized(1800), baptized(1810), Household { husband: "a", children: ["b"] })
+    == [:parent_too_young]
+}
+
 // The warning's people alone, with just the entries that it names.
 fn cut_down_to(warning: Warning, tree: Tree) -> Tree {
   var cut = Tree()
@@ -215,6 +308,19 @@ test "the real family never gets a warning, whether all of its records are held 
     (shelves, key) = archive.generate(u64(seed))
     held = shelves.records[..if seed % 2 == 0 { shelves.records.size } else { 100 }]
     expect find(true_tree(key, held), held) == []
+  }
+}
+
+test "the real family gets no warning when any of its people are left with no entries" {
+  for seed in 0..10 {
+    var rng = random.new(seed)
+    (shelves, key) = archive.generate(u64(seed))
+    var tree = true_tree(key, shelves.records), people = tree.people.keys()
+    rng.shuffle(edit people)
+    for batch in people.chunks(40) {
+      for person in batch { tree.put_person(person, []) }
+      expect find(tree, shelves.records) == []
+    }
   }
 }
 
