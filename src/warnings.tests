@@ -365,7 +365,7 @@ fn Span.fits(self, line: Line) -> Bool {
 // The longest life that fits these lines, for each year of birth that has one.
 fn possible_spans(lines: [Line]) -> List<Span> {
   var spans = List<Span>()
-  for born in 1500..2000 {
+  for born in 1400..2000 {
     if not lines.all(line => 0 <= line.year - born <= 200) { continue }  // This only saves time.
     for died in reverse born..=born + 105 {
       span = Span { born, died }
@@ -444,4 +444,174 @@ test "one person, a couple, or a parent and child, are warned about dates exactl
 
   expect misjudged.first_items(2).join("; ") == ""
   expect possible > 10_000 and impossible > 10_000
+}
+
+// The rest of the model is for whole families. Its years leave room for eight generations.
+const most_relatives = 8
+
+// Whether these people could all have lived, given their places in households and only these
+// entries. Each starts with the latest life that they could have had, and whoever is too late for a
+// relative moves back a year, until everyone fits or someone runs out of years.
+fn Sketch.is_possible(self, people: [Label], entries: [EntryId]) -> Bool {
+  households = @tree.households.values()
+  var spans = people.map(person => {
+    lines = entries.filter(entry => @tree.owners[entry] == person).map(entry => @lines[entry])
+    is_spouse = households.any(it => it.husband == person or it.wife == person)
+    possible_spans(lines).filter(span => not is_spouse or span.could_marry_in(span.died))
+  })
+
+  var couples = List<(Int, Int)>(), births = List<(Int, Sex, Int)>()
+  for household in households {
+    husband = people.find_where(person => household.husband == person)
+    wife = people.find_where(person => household.wife == person)
+    if husband is some(man) and wife is some(woman) { couples.push((man, woman)) }
+    for child in household.children.filter_map(it => people.find(it)) {
+      if husband is some(father) { births.push((father, :male, child)) }
+      if wife is some(mother) { births.push((mother, :female, child)) }
+    }
+  }
+
+  while spans.all(left => not left.is_empty()) {
+    late = born_too_late(spans, couples, births) else return true
+    spans[late].truncate(spans[late].size - 1)
+  }
+
+  false
+}
+
+// Someone whose latest life doesn't fit a relative's, and so can't fit an earlier one either.
+fn born_too_late(spans: [List<Span>], couples: [(Int, Int)], births: [(Int, Sex, Int)]) -> Int? {
+  for (husband, wife) in couples {
+    (his, hers) = (latest(spans[husband]), latest(spans[wife]))
+    if not his.could_marry_in(max(his.born, hers.born) + 14) { return wife }
+    if not hers.could_marry_in(max(his.born, hers.born) + 14) { return husband }
+  }
+
+  for (parent, sex, child) in births {
+    (elder, year) = (latest(spans[parent]), latest(spans[child]).born)
+    if not elder.could_have_child_in(year, sex) {
+      return if year - elder.born < 14 { parent } else { child }
+    }
+  }
+
+  none
+}
+
+fn latest(spans: [Span]) -> Span { spans[spans.size - 1] }
+
+fn near_one_of(edit rng: random.Rng, gaps: [Int]) -> Int {
+  pick(edit rng, gaps) + rng.between(-2, 2)
+}
+
+// About half have no entries. The rest have some that roughly suit this year of birth.
+fn draw_life(edit rng: random.Rng, born: Int) -> List<Line> {
+  var lines = List<Line>()
+  if rng.chance(0.45) { lines.push(he(:infant, born)) }
+  if rng.chance(0.15) {
+    lines.push(he(:deceased, born + near_one_of(edit rng, [16, 28, 50, 80])))
+  }
+
+  if rng.chance(0.15) {
+    year = born + near_one_of(edit rng, [16, 30, 48])
+    role = pick(edit rng, Role.all)
+    lines.push(if role is :husband_of_deceased { late_husband(year) } else { he(role, year) })
+  }
+
+  lines.filter(line => 1700 <= line.year <= 1899)
+}
+
+// Each person is the child, parent or spouse of an earlier one, and born about one of the model's
+// limits away. Some households get another spouse at random, which may close a ring of relatives.
+fn draw_family(edit rng: random.Rng) -> Sketch {
+  labels: List<Label> = List.filled_by(rng.between(3, most_relatives), number => "p{number}")
+  var born: List<Int> = [rng.between(1740, 1820)], households = List<Household>()
+  for label in labels[1..] {
+    other = rng.below(born.size)
+    relative = labels[other]
+    gap = near_one_of(edit rng, [14, 14, 14, 30, 50, 80])
+    (household, year) = if rng.chance(0.2) {
+      apart = near_one_of(edit rng, [0, -50, 50, -91, 91])
+      (Household { husband: relative, wife: label }, born[other] + apart)
+    } else if rng.chance(0.3) and not households.any(it => it.children.has(relative)) {
+      (Household { husband: label, children: [relative] }, born[other] - gap)
+    } else {
+      (Household { husband: relative, children: [label] }, born[other] + gap)
+    }
+
+    is_swapped = gap < 70 and rng.chance(0.6)
+    households.push(
+      if is_swapped {
+        Household { ..household, husband: household.wife, wife: household.husband }
+      } else {
+        household
+      }
+    )
+    born.push(year)
+  }
+
+  rng.shuffle(edit households)
+  var people = List<(Label, List<Line>)>()
+  for at, label in labels { people.push((label, draw_life(edit rng, born[at]))) }
+  var drawn = sketch(people, households)
+  for number, household in households {
+    spouse = pick(edit rng, labels)
+    if rng.chance(0.6) or household.members().has(spouse) { continue }
+    wider = Household {
+      ..household,
+      husband: household.husband else spouse,
+      wife: household.wife else spouse,
+    }
+
+    drawn.tree.put_household("{number}", wider) catch :own_ancestor {}
+  }
+
+  drawn
+}
+
+fn is_about_dates(warning: Warning) -> Bool {
+  warning.kind is not :two_baptisms | :two_burials | :twice_in_a_record | :twice_in_a_census
+    | :mixed_sexes | :wrong_sex
+}
+
+// Says how the model disagrees with a tree's warnings about dates, if it does.
+fn Sketch.fault_in(self, warnings: [Warning]) -> Text? {
+  named = warnings.flat_map(warning => warning.people)
+  rest = @tree.people.keys().filter(person => not named.has(person))
+  if not @is_possible(rest, @tree.owners.keys()) { return "{rest} can't fit, and aren't named" }
+
+  for warning in warnings {
+    Warning { people, entries, .. } = warning
+    if @is_possible(people, entries) { return "{people} can fit with {entries}" }
+    if not entries.all(entry => people.has(@tree.owners[entry])) {
+      return "{entries} aren't theirs"
+    }
+
+    if warning.kind.name != "dates_cannot_fit" { continue }
+    for person in people {
+      if named.count(other => other == person) > 1 { return "{person} is named twice" }
+      if not @is_possible(people.filter(other => other != person), @tree.owners.keys()) {
+        return "{people} clash without {person}"
+      }
+    }
+  }
+
+  none
+}
+
+test "each clash in a family is real and needs all its people, and everyone else's dates fit" {
+  set_time_limit(3m)
+  var rng = random.new(1), possible = 0, chains = 0, misjudged = List<Text>()
+  for _ in 0..5_000 {
+    drawn = draw_family(edit rng)
+    warnings = drawn.warnings().filter(is_about_dates)
+    if drawn.fault_in(warnings) is some(fault) {
+      misjudged.push("{fault}: {drawn.lines} {drawn.tree.owners} {drawn.tree.households}")
+    }
+
+    if warnings.is_empty() { possible += 1 }
+    if warnings.any(warning => warning.people.size > 2) { chains += 1 }
+  }
+
+  expect (misjudged.size, misjudged.first_items(1).join("")) == (0, "")
+  expect possible > 1_000 and chains > 500
 }
