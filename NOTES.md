@@ -12,6 +12,7 @@
    bring the close forward.
 7. Nobody else can see or change my searches or my tree, or take me out of a study. They see only my
    name and my final points.
+8. If the dates in my tree can't all be true, I'm warned. If they can, I get no warning about dates.
 
 ## Other rules
 - An entry is one person as named in one record, so a baptism that names three people has three.
@@ -28,7 +29,17 @@
 - About one event in 25 was never written down, even where its volume survives.
 - A daughter who marries another surname leaves the records, and so do some single men.
 - Warnings take it that nobody lives past 105, or is a spouse or a parent before 14, that a mother
-  is at most 50 and a father 80, and that a father may die in the year before a birth.
+  is at most 50 and a father 80, and that a father may die in the year before a birth. A couple were
+  both alive in some year when both were at least 14. These limits also bind a person with no
+  entries, and reach through any number of parents, children and spouses.
+- A man who is named as a father or a husband at a wedding or a burial was born at most 185 years
+  before it.
+- Only households relate people's dates. Being named in the same record doesn't.
+- `dates_cannot_fit` names nobody whom another warning about dates names, and those whom none names
+  have dates that fit. So of two clashes that share a person, the second may show only once the first
+  is mended. The warnings that aren't about dates are `two_baptisms`, `two_burials`,
+  `twice_in_a_record`, `twice_in_a_census`, `mixed_sexes` and `wrong_sex`.
+- Even the largest tree's warnings come in under a second.
 - "The late" counts as a death by that record's year, but the lack of it doesn't show that he lived.
 - An entry has to be taken from one person before it's given to another.
 - A person may have no entries. Their links then neither earn nor cost points.

@@ -86,8 +86,12 @@ show whole households, so they're a good place to start.
 
 **Warnings** point out two baptisms or burials, ages that can't agree, life after burial, parents
 too young, too old or dead, spouses who died as children, and the like. Each names the entries that
-it rests on. They look at one person, one couple, or one parent and child at a time, and not along a
-chain of relatives. They don't stop you or cost points, and a tree with none can still be wrong.
+it rests on. They don't stop you or cost points, and a tree with none can still be wrong.
+
+A clash that only shows across several links, such as a mother whose children are 40 years apart,
+gets `dates_cannot_fit`, even if the people in between have no entries. It names just those who take
+part, and its message goes through the links with their years. If the links can't fit whatever the
+years are, it gives the gap instead, and names no entries.
 
 **Scoring** takes each of your people to be whoever most of their entries are really about.
 
@@ -161,6 +165,6 @@ Only checked at run time: an archive has no record from a lost volume, a study h
 players, and a member is in at most 50 studies.
 
 Only tested: that the invented families are plausible, which lives get a warning (for dates, against
-a model that tries every year of birth and death), which people and entries it names, that the real
-family gets no warnings and full marks, that players can't see each other's work, and that saved
-work survives crashes, disk faults and requests that race.
+a model that tries every year of birth and death, in families of up to eight), which people and
+entries it names, that the real family gets no warnings and full marks, that players can't see each
+other's work, and that saved work survives crashes, disk faults and requests that race.

@@ -5,7 +5,7 @@ import ./records { Entry, EntryId, Record, RecordId, Role, age_error }
 pub const youngest_parent = 14
 pub const oldest_mother = 50
 pub const oldest_father = 80
-const longest_life = 105
+pub const longest_life = 105
 
 // An entry, with the record that it's in.
 pub data Mention { entry: Entry, record: RecordId, year: Int, is_census: Bool }

@@ -1,5 +1,6 @@
 // Finds the impossible lives in a tree. It's given only the records that the player holds.
 import json { Json }
+import ./chronology
 import ./household { Household }
 import ./label { Label }
 import ./life { Clue, Life, Mention, oldest_father, oldest_mother, youngest_parent }
@@ -7,20 +8,22 @@ import ./names { Sex }
 import ./records { EntryId, Record, Role }
 import ./tree { Tree }
 
-pub type Kind =
-  | two_baptisms
-  | two_burials
-  | twice_in_a_record
-  | twice_in_a_census
-  | mixed_sexes
-  | no_year_of_birth
-  | alive_after_burial
-  | died_too_young
-  | wrong_sex
-  | lives_never_met
-  | parent_too_young
-  | parent_too_old
-  | born_after_burial
+pub table Kind       | is_about_dates: Bool {
+  two_baptisms       | false
+  two_burials        | false
+  twice_in_a_record  | false
+  twice_in_a_census  | false
+  mixed_sexes        | false
+  no_year_of_birth   | true
+  alive_after_burial | true
+  died_too_young     | true
+  wrong_sex          | false
+  lives_never_met    | true
+  parent_too_young   | true
+  parent_too_old     | true
+  born_after_burial  | true
+  dates_cannot_fit   | true
+}
 
 // `entries` is the evidence.
 pub data Warning { kind: Kind, people: List<Label>, entries: List<EntryId>, message: Text }
@@ -41,6 +44,7 @@ pub fn find(tree: Tree, held: [Record]) -> List<Warning> {
   }
 
   for _, household in tree.households { review.check_household(household) }
+  review.check_relatives(tree.households.values())
   review.warnings
 }
 
@@ -171,4 +175,12 @@ fn Review.check_parent(edit self, parent: Label, sex: Sex, child: Label) {
 fn Review.birth_of(self, person: Label) -> (Clue, Clue)? {
   known = try @lives.get(person)
   (known.earliest_birth, known.latest_birth)
+}
+
+// This comes last, and leaves out anyone whose dates have a warning already.
+fn Review.check_relatives(edit self, households: [Household]) {
+  named = Set.of(@warnings.filter(it => it.kind.is_about_dates).flat_map(it => it.people))
+  for clash in chronology.clashes(households, @lives, left_out: named) {
+    @warn(:dates_cannot_fit, clash.people, clash.entries, clash.message)
+  }
 }

@@ -260,6 +260,47 @@ test "separate slips in one family are each reported, without the relative who j
     == ["dates_cannot_fit ann ann-1 ann-2 [0, 1]", "dates_cannot_fit mary mary-1 mary-2 [2, 3]"]
 }
 
+test "a clash across relatives is told a link at a time, with its years" {
+  expect siblings([], :female, 1800, 1837).warnings()[0].message
+    == "These can't all be true: c was born in 1837 or later;"
+      + " a was at most 50 when c was born, so a was born in 1787 or later;"
+      + " a was at least 14 when b was born, so b was born in 1801 or later;"
+      + " yet b was born by 1800."
+  expect widows_child_baptized(1777).warnings()[0].message
+    == "These can't all be true: child was born in 1777 or later;"
+      + " wife was at most 50 when child was born, so wife was born in 1727 or later;"
+      + " man lived until wife was 14 and could marry, so man died in 1741 or later;"
+      + " yet man died by 1740."
+}
+
+// A line of people with no entries, from "0" down to `last`, whose mother is "0" too.
+fn mother_of_her_descendant(last: Int) -> Sketch {
+  people: List<(Label, List<Line>)> = List.filled_by(last + 1, number => ("{number}", []))
+  var households = List.filled_by(last, at => Household { wife: "{at}", children: ["{at + 1}"] })
+  households[last - 1] = Household { ..households[last - 1], husband: "{last - 1}", wife: "0" }
+  households.rotate_left(each(0..last))
+  sketch(people, households)
+}
+
+test "people can clash with no entries at all, and then the message gives the gap" {
+  expect mother_of_her_descendant(3).summary() == []
+
+  drawn = mother_of_her_descendant(4)
+  expect drawn.summary() == ["dates_cannot_fit 0 1 2 3 4 []"]
+  expect drawn.warnings()[0].message
+    == "These can't all be true:"
+      + " 0 was at least 14 when 1 was born, so 1 was born at least 14 years after 0 was born;"
+      + " 1 was at least 14 when 2 was born, so 2 was born at least 28 years after 0 was born;"
+      + " 2 was at least 14 when 3 was born, so 3 was born at least 42 years after 0 was born;"
+      + " 3 was at least 14 when 4 was born, so 4 was born at least 56 years after 0 was born;"
+      + " yet 0 was at most 50 when 4 was born."
+}
+
+test "a warning that isn't about dates doesn't hide one that is" {
+  expect siblings([he(:groom, 1831)], :female, 1800, 1837).summary()
+    == ["wrong_sex a [0]", "dates_cannot_fit a b c [1, 2]"]
+}
+
 test "a clash that has a kind of its own is reported once" {
   expect kinds(baptized(1800), baptized(1810), Household { husband: "a", children: ["b"] })
     == [:parent_too_young]
@@ -287,13 +328,18 @@ fn cut_down_to(warning: Warning, tree: Tree) -> Tree {
 
 test "every kind of warning names entries of its own people, which are enough to bring it about" {
   var seen = Set<Kind>()
-  for seed in 0..4 {
+  for seed in 0..8 {
     var rng = random.new(seed)
     (shelves, key) = archive.generate(u64(seed))
-    tree = muddled_tree(edit rng, key, shelves.records)
+    var tree = muddled_tree(edit rng, key, shelves.records)
+    for person in tree.people.keys() {
+      if seed >= 4 and rng.chance(0.4) { tree.put_person(person, []) }
+    }
+
     for warning in find(tree, shelves.records) {
       seen.add(warning.kind)
-      expect Set.of(warning.entries.map(entry => tree.owners[entry])) == Set.of(warning.people)
+      (owners, named) = (Set.of(warning.entries.map(it => tree.owners[it])), Set.of(warning.people))
+      expect if warning.kind is :dates_cannot_fit { named.has_all(owners) } else { owners == named }
 
       cited = shelves.records.filter(it => it.entries.any(entry => warning.entries.has(entry.id)))
       expect find(cut_down_to(warning, tree), cited).has(warning)
@@ -586,7 +632,7 @@ fn Sketch.fault_in(self, warnings: [Warning]) -> Text? {
       return "{entries} aren't theirs"
     }
 
-    if warning.kind.name != "dates_cannot_fit" { continue }
+    if warning.kind is not :dates_cannot_fit { continue }
     for person in people {
       if named.count(other => other == person) > 1 { return "{person} is named twice" }
       if not @is_possible(people.filter(other => other != person), @tree.owners.keys()) {
@@ -601,7 +647,7 @@ fn Sketch.fault_in(self, warnings: [Warning]) -> Text? {
 test "each clash in a family is real and needs all its people, and everyone else's dates fit" {
   set_time_limit(3m)
   var rng = random.new(1), possible = 0, chains = 0, misjudged = List<Text>()
-  for _ in 0..5_000 {
+  for _ in 0..8_000 {
     drawn = draw_family(edit rng)
     warnings = drawn.warnings().filter(is_about_dates)
     if drawn.fault_in(warnings) is some(fault) {
