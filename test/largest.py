@@ -1,6 +1,6 @@
 #!/usr/bin/env python3
-# Plays the largest study that the limits allow against the built server: 100 players, one of whom
-# has a full tree. It runs in an empty folder, with the program's path in PROGRAM and a free port in
+# Plays the largest study that the limits allow against the built server: 100 players, two of whom
+# have full trees. It runs in an empty folder, with the program's path in PROGRAM and a free port in
 # PORT.
 import http.client
 import json
@@ -39,13 +39,27 @@ def label(number):
     return str(number).zfill(40)
 
 
+# Draws these households, each a husband, a wife and children by number, and then deletes them.
+# Returns how many people each warning named.
+def clash_sizes(player, households):
+    for number, (husband, wife, children) in enumerate(households):
+        household = {"husband": label(husband), "wife": label(wife), "children": [label(child) for child in children]}
+        call(player, "PUT", f"{study}/households/{label(number)}", household, 204)
+    warnings = call(player, "GET", f"{study}/warnings")["warnings"]
+    assert all(warning["kind"] == "dates_cannot_fit" for warning in warnings)
+    for number in range(len(households)):
+        call(player, "DELETE", f"{study}/households/{label(number)}", status=204)
+    return [len(warning["people"]) for warning in warnings]
+
+
 server, connection = start()
 try:
     ann = sign_up("ann")
     terms = {"title": "é" * 80, "days": 90, "searches_per_day": 20}
     study = "/studies/" + call(ann, "POST", "/studies", terms, 201)["id"]
-    for number in range(99):
-        call(sign_up(f"player{number}"), "POST", f"{study}/players")
+    others = [sign_up(f"player{number}") for number in range(99)]
+    for player in others:
+        call(player, "POST", f"{study}/players")
     call(sign_up("late"), "POST", f"{study}/players", status=409)
 
     volumes = [volume for volume in call(ann, "GET", f"{study}/catalog")["volumes"] if volume.pop("survives")]
@@ -65,6 +79,25 @@ try:
     assert call(ann, "PUT", f"{study}/households/extra", {}, 409)["error"] == "tree_full"
     loop = {"husband": label(1998), "children": [label(0)]}
     assert call(ann, "PUT", f"{study}/households/{label(999)}", loop, 409)["error"] == "own_ancestor"
+
+    bo = others[0]
+    for number in range(3000):
+        call(bo, "PUT", f"{study}/people/{label(number)}", {"entries": []}, 204)
+
+    # 250 women, each the mother of her own great-great-grandchild.
+    households = []
+    for first in range(0, 3000, 12):
+        households += [(first + at + 5, first + at, [first + at + 1]) for at in range(3)]
+        households.append((first + 3, first, [first + 4, first + 8, first + 9, first + 10, first + 11]))
+    assert clash_sizes(bo, households) == [5] * 250
+
+    # The slowest tree that's known has one clash that needs 998 people, with many ways through it.
+    # It goes down 866 generations, and 133 marriages of 91 years apart can't quite lead back up.
+    line = [(at, at + 1, [at + 2, 1000 + 2 * at, 1001 + 2 * at]) for at in range(865)]
+    spouses = [866, *range(2800, 2932), 0]
+    marriages = [(husband, wife, []) for husband, wife in zip(spouses, spouses[1:])]
+    assert clash_sizes(bo, (line + marriages)[::-1]) == [998]
+    assert slowest["GET studies/warnings"] < 1
 
     # It's all really on the disk.
     tree, warnings = call(ann, "GET", f"{study}/tree"), call(ann, "GET", f"{study}/warnings")
