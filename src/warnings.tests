@@ -238,6 +238,24 @@ test "a widow was old enough to marry before her husband died" {
   expect widows_child_baptized(1777).summary() == ["dates_cannot_fit child man wife [1, 2]"]
 }
 
+// "a" has this burial, and a son with no entries, whose child is baptized in `year`.
+fn grandchild_of_the_dead(home: Household, burial: Line, year: Int) -> List<Text> {
+  sketch(
+    [("a", [burial]), ("b", []), ("c", baptized(year))],
+    [home, Household { husband: "b", children: ["c"] }],
+  ).summary()
+}
+
+test "someone with no entries was born by their mother's death, or the year after their father's" {
+  (fathered, borne) =
+    (Household { husband: "a", children: ["b"] }, Household { wife: "a", children: ["b"] })
+  clash: List<Text> = ["dates_cannot_fit a b c [0, 1]"]
+  expect grandchild_of_the_dead(fathered, he(:deceased, 1750), 1831) == []
+  expect grandchild_of_the_dead(fathered, he(:deceased, 1750), 1832) == clash
+  expect grandchild_of_the_dead(borne, she(:deceased, 1750), 1830) == []
+  expect grandchild_of_the_dead(borne, she(:deceased, 1750), 1831) == clash
+}
+
 test "separate slips in one family are each reported, without the relative who joins them" {
   drawn = sketch(
     [
