@@ -11,8 +11,12 @@
 6. Nobody sees the real family before the close, and no tree changes after it. Only the convener can
    bring the close forward.
 7. Nobody else can see or change my searches or my tree, or take me out of a study. They see only my
-   name and my final points.
+   name and my final points, and what rule 10 allows.
 8. If the dates in my tree can't all be true, I'm warned. If they can, I get no warning about dates.
+9. My debrief accounts for every point: `within_reach`, plus the inferred links, less all the costs,
+   is my score.
+10. Beyond my points, nobody else learns anything from my debrief, except the convener, after the
+    close, while I share it.
 
 ## Other rules
 - An entry is one person as named in one record, so a baptism that names three people has three.
@@ -51,6 +55,15 @@
   A false link costs whichever part it's drawn to.
 - A true couple with the husband and wife swapped neither earns nor costs points.
 - A score can be negative, and players who tie share a place.
+- A couple who are drawn the wrong way round are missed as `swapped`, even if one is a duplicate.
+- A false link's `first` and `second` are real people like any others in a debrief, but each `label`
+  is the one that I drew, which may be a duplicate's. Its `truth` has the father before the mother,
+  or the spouses in order of marriage.
+- Links between the same two real people have `parent_of` first, and are then in order of their
+  labels. A person's duplicates are in the order in which I added them, and their entries by id.
+- Nobody shares a debrief until they ask to, and only they can start or end that. Leaving ends it.
+- A convener is in their own class only if they share too. `?player=` takes a name exactly as the
+  standings show it, and an empty one is nobody's.
 - Nobody can leave an open study, except by deleting their account.
 - A player who leaves after the close drops out of the standings.
 - A study outlasts its convener, and is deleted with its last player.
