@@ -16,6 +16,8 @@ pub data Person {
   spouses: List<PersonId> = [],
 }
 
+pub fn Person.name(self) -> Text { "{@forename.usual} {@surname}" }
+
 pub fn Person.sex(self) -> Sex { @forename.sex }
 
 pub fn Person.parents(self) -> List<PersonId> { [@father, @mother].filter_map(parent => parent) }

@@ -12,6 +12,7 @@ import server/private_rows
 import server/saved_state
 import ./access
 import ./accounts
+import ./debrief_routes
 import ./reading_room
 import ./result_routes
 import ./search_routes
@@ -47,6 +48,7 @@ fn add_routes(edit router: http.Router<Text>) {
   search_routes.add_routes(edit router)
   tree_routes.add_routes(edit router)
   result_routes.add_routes(edit router)
+  debrief_routes.add_routes(edit router)
   router.health("/healthz", () => true)
 }
 

@@ -432,6 +432,27 @@ test "the score and the standings show a player's losses, and the total that was
   })
 }
 
+test "a debrief opens at the close, and is refused just as the score is" with scenarios {
+  with_server(() => {
+    (ann, bo) = (sign_up("ann"), sign_up("bo"))
+    study = open_study(ann, generous)
+    baptism = find_baptism(ann, study)
+    expect put_person(ann, study, "john", baptism.entries.map(it => it.id)).status() == 204
+    for page in ["score", "debrief"] {
+      expect ann.get("{study}/{page}").text_at("error") == "still_open"
+      expect bo.get("{study}/{page}").text_at("error") == "not_joined"
+      expect ann.get("/studies/unknown/{page}").status() == 404
+    }
+
+    expect ann.post("{study}/close", "").status() == 200
+    expect bo.get("{study}/debrief").text_at("error") == "not_joined"
+    (score, told) = (ann.get("{study}/score"), ann.get("{study}/debrief"))
+    for field in ["points", "possible_points"] { expect told.int_at(field) == score.int_at(field) }
+    expect 0 < told.int_at("within_reach") < told.int_at("possible_points")
+    expect told.body.contains(`{"entry":` + "{baptism.entries[1].id}" + `,"label":"john"}`)
+  })
+}
+
 // This runs in two worlds, and Ann does her research in only one. Then Bo and a guest try every
 // route, and the test fails if they're sent anything different.
 test "nobody else can tell what Ann has done in a study that they share" with scenarios {

@@ -49,6 +49,10 @@ pub data Record {
 
 pub Record is Json
 
+pub fn entries_in(records: [Record]) -> List<EntryId> {
+  records.flat_map(record => record.entries.map(entry => entry.id))
+}
+
 // How many years out an age may be, when it's written as `stated`.
 pub fn age_error(stated: Int) -> Int {
   if stated < 15 { 1 } else { 5 }

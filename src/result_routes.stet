@@ -76,8 +76,7 @@ fn people_in(key: AnswerKey) -> List<PersonView> {
   var people = List<PersonView>()
   for id, person in key.family.people {
     family.Person { born, died, father, mother, spouses, .. } = person
-    name = "{person.forename.usual} {person.surname}"
-    people.push(PersonView { id, name, born, died, father, mother, spouses })
+    people.push(PersonView { id, name: person.name(), born, died, father, mother, spouses })
   }
 
   for entry, subject in key.subjects { people[subject].entries.push(entry) }

@@ -8,7 +8,7 @@ import ./label { Label }
 import ./relationships { Attested, Bond, Relationship, attested }
 import ./tree { Tree }
 
-const points_per_relationship = 2
+pub const points_per_relationship = 2
 
 // A relationship as the player drew it.
 pub data Link { first: Label, bond: Bond, second: Label }

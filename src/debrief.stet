@@ -1,0 +1,23 @@
+// Tells a player where their points went, apart from those that their records never put in reach.
+import json { Json }
+import ./archive { AnswerKey, Archive }
+import ./desk { Desk }
+import ./entry_costs { PersonCost, costly_people }
+import ./reach { within_reach }
+import ./records { entries_in }
+import ./scoring
+
+pub data Debrief { points: Int, possible_points: Int, within_reach: Int, people: List<PersonCost> }
+
+pub Debrief is Json
+
+pub fn debrief_of(desk: Desk, archive: Archive, key: AnswerKey) -> Debrief {
+  held = desk.notebook.held(archive.records)
+  score = scoring.score(desk.tree, archive, key)
+  Debrief {
+    points: score.points(),
+    possible_points: score.possible_points(),
+    within_reach: within_reach(held, key.subjects),
+    people: costly_people(desk.tree, score.identities, entries_in(held), key),
+  }
+}
