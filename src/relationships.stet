@@ -55,7 +55,8 @@ spec fn states(record: Record, subjects: [PersonId], relationship: Relationship)
   }
 }
 
-// Each relationship that these records state, once. `subjects` says who each entry is about.
+// Each relationship that these records state, once, with the first of them that states it.
+// `subjects` says who each entry is about.
 pub fn attested(records: [Record], subjects: [PersonId]) -> List<Attested> {
   claim every each in result { each.is_stated_in(records, subjects) }
   claim every relationship: Relationship {

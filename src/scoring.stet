@@ -224,14 +224,14 @@ fn is_wrong(link: Link, identities: Map<Label, Identity>, key: AnswerKey) -> Boo
 }
 
 // Returns none if either person has no entries, and so could be anyone.
-fn meaning_of(link: Link, identities: Map<Label, Identity>) -> Relationship? {
+pub fn meaning_of(link: Link, identities: Map<Label, Identity>) -> Relationship? {
   first = try identities.get(link.first)
   second = try identities.get(link.second)
   Relationship { first: first.person, bond: link.bond, second: second.person }
 }
 
 // Each link is listed once, even if two households have the same couple.
-fn links_in(tree: Tree) -> List<Link> {
+pub fn links_in(tree: Tree) -> List<Link> {
   claim every link: Link { result.has(link) == is_drawn(link, tree) }
   claim every link: Link { result.count_of(link) <= 1 }
 
