@@ -4,7 +4,7 @@ import ./archive { AnswerKey, Archive }
 import ./desk { Desk }
 import ./entry_costs { PersonCost, costly_people }
 import ./link_costs { FalseLink, InferredLink, MissedLink }
-import ./reach { within_reach }
+import ./reach { VolumeGain, best_volumes, within_reach }
 import ./records { entries_in }
 import ./relationships { attested }
 import ./scoring
@@ -17,6 +17,7 @@ pub data Debrief {
   missed_links: List<MissedLink>,
   false_links: List<FalseLink>,
   inferred_links: List<InferredLink>,
+  best_volumes: List<VolumeGain>,
 }
 
 pub Debrief is Json
@@ -33,5 +34,6 @@ pub fn debrief_of(desk: Desk, archive: Archive, key: AnswerKey) -> Debrief {
     missed_links: link_costs.missed_links(score, stated, desk.tree, key.family),
     false_links: link_costs.false_links(score, key.family),
     inferred_links: link_costs.inferred_links(score, stated, key.family),
+    best_volumes: best_volumes(held, archive, key.subjects),
   }
 }

@@ -182,6 +182,35 @@ test "a link that only an unordered record states is inferred" {
       + `"second":{"person":2,"name":"Ann Q.","born":1800,"label":"ann"}}]`
 }
 
+test "a volume's gain counts its new joins and its new links" {
+  expect json.encode(with_a_census().best_volumes)
+    == `[{"register":"baptisms","parish":"aldwick","from":1800,"to":1800,"survives":true,"gain":5}]`
+}
+
+// Nothing is held, and the catalog has a volume for each of these years, with one baptism of Ann.
+// Only those of `fuller_years` name her mother.
+fn best_years(years: [Int], fuller_years: [Int]) -> List<(Int, Int)> {
+  var baptisms = List<Record>(), subjects = List<PersonId>()
+  for id, year in years {
+    var roles: List<(EntryId, Role)> = [(3 * id, :infant), (3 * id + 1, :father)]
+    if fuller_years.has(year) { roles.push((3 * id + 2, :mother)) }
+    baptisms.push(record_of(id, :baptisms, year, roles))
+    subjects.extend([2, 0, 1])
+  }
+
+  best_volumes([], archive_of(baptisms), subjects).map(it => (it.volume.value.from, it.gain))
+}
+
+test "only the best five volumes are listed, and ties are in the catalog's order" {
+  expect best_years([1805, 1801, 1806, 1803, 1804, 1802, 1800], [1804, 1800])
+    == [(1804, 6), (1800, 6), (1805, 2), (1801, 2), (1806, 2)]
+}
+
+test "a volume that would add nothing isn't listed" {
+  shelves = archive_of([record_of(0, :burials, 1850, [(0, :deceased)])])
+  expect best_volumes([], shelves, [0]).is_empty()
+}
+
 test "a player who ordered nothing has nothing within reach" {
   (shelves, key) = archive.generate(1)
   told = debrief_of(Desk { notebook: Notebook(1) }, shelves, key)
@@ -194,4 +223,5 @@ test "a player who holds every record has every point within reach" (seed: u64) 
   desk = desk_holding(shelves.records.map(it => it.id), fixtures.true_tree(key, shelves.records))
   told = debrief_of(desk, shelves, key)
   expect told.within_reach == told.possible_points and told.inferred_links.is_empty()
+  expect told.best_volumes.is_empty()
 }
