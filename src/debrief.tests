@@ -1,12 +1,18 @@
+import format
 import json
+import random { Rng }
 import ./archive { Volume }
+import ./entry_costs { Misplaced }
 import ./family { Family, Person, PersonId }
 import ./fixtures
 import ./household { Household }
 import ./label { Label }
 import ./link_costs { Reason }
 import ./notebook { Notebook, Search }
+import ./real_person { RealPerson }
 import ./records { Entry, EntryId, Record, RecordId, Register, Role }
+import ./relationships { Bond, Relationship }
+import ./scoring { Link }
 import ./search { Query }
 import ./tree { Tree }
 
@@ -224,4 +230,267 @@ test "a player who holds every record has every point within reach" (seed: u64) 
   told = debrief_of(desk, shelves, key)
   expect told.within_reach == told.possible_points and told.inferred_links.is_empty()
   expect told.best_volumes.is_empty()
+}
+
+// The same county, had only these records ever been written.
+fn cut_down(shelves: Archive, key: AnswerKey, kept: [Record]) -> (Archive, AnswerKey) {
+  var renumbered = copy kept, subjects = List<PersonId>()
+  for id, edit record in renumbered {
+    record.id = id
+    for edit entry in record.entries {
+      subjects.push(key.subjects[entry.id])
+      entry.id = subjects.size - 1
+    }
+  }
+
+  (Archive { ..shelves, records: renumbered }, AnswerKey { ..key, subjects })
+}
+
+// Usually this person's main part, but sometimes a second part, or someone else altogether.
+fn careless_label(edit rng: Rng, person: PersonId, others: [PersonId]) -> Label {
+  if rng.chance(0.1) { return "p{others[rng.below(others.size)]}" }
+  if rng.chance(0.2) { "q{person}" } else { "p{person}" }
+}
+
+// A tree with every kind of mistake, and with people who have no entries.
+fn careless_tree(edit rng: Rng, key: AnswerKey, held: [Record]) -> Tree {
+  var tree = Tree(), grouping = Map<Label, List<EntryId>>()
+  people = Set.of(key.subjects).keys()
+  for person in people {
+    for label in ["q{person}", "p{person}"] { grouping[label] = [] }
+  }
+
+  for entry in entries_in(held) {
+    if rng.chance(0.85) {
+      grouping[careless_label(edit rng, key.subjects[entry], people)].push(entry)
+    }
+  }
+
+  for label, entries in grouping { tree.put_person(label, entries) }
+  for person in people {
+    real = key.family.people[person]
+    (father, mother) = (real.father else continue, real.mother else continue)
+    var couple = [father, mother].map(it => careless_label(edit rng, it, people))
+    if rng.chance(0.2) { couple.reverse() }
+    if couple[0] == couple[1] { continue }
+    children: List<Label> = [careless_label(edit rng, person, people)]
+    household = Household { husband: couple[0], wife: couple[1], children }
+    tree.put_household("h{person}", household) catch _ {}  // The server would refuse it too.
+  }
+
+  tree
+}
+
+// README.md's account of a debrief, worked out slowly. It starts from the score, and is otherwise
+// to be kept apart from the code that it checks.
+type Model {
+  tree: Tree,
+  held: List<Record>,
+  shelves: Archive,
+  key: AnswerKey,
+  score: scoring.Score,
+}
+
+fn Model.reach(self, records: [Record]) -> Int {
+  (shelves, key) = cut_down(@shelves, @key, records)
+  scoring.score(Tree(), shelves, key).possible_points()
+}
+
+fn Model.parts(self, person: PersonId) -> List<Label> {
+  @tree.people.keys().filter(label => @score.identities.get(label)?.person == person)
+}
+
+fn Model.real(self, person: PersonId) -> RealPerson {
+  real = @key.family.people[person]
+  label = @parts(person).first_where(it => not @score.identities[it].is_duplicate)
+  RealPerson { person, name: "{real.forename.usual} {real.surname}", born: real.born, label }
+}
+
+fn Model.people(self, everyone: [PersonId]) -> List<PersonCost> {
+  var people = List<PersonCost>()
+  for person in everyone {
+    who = @real(person)
+    own = @held.flat_map(it => it.entries).filter(it => @key.subjects[it.id] == person)
+    var misplaced = List<Misplaced>(), unplaced = List<EntryId>()
+    for entry in own.map(it => it.id).sorted() {
+      match @tree.owners.get(entry) {
+        none => unplaced.push(entry)
+        some(label) => if not @parts(person).has(label) {
+          misplaced.push(Misplaced { entry, label })
+        }
+      }
+    }
+
+    duplicates = @parts(person).filter(it => who.label != it)
+    var cost = misplaced.size + misplaced.size + duplicates.size + unplaced.size
+    if who.label is none { cost -= 1 }
+    if cost > 0 {
+      people.push(PersonCost {
+        who: format.Flat { value: who },
+        duplicates,
+        misplaced,
+        unplaced,
+        cost,
+      })
+    }
+  }
+
+  people.sorted_by(it => -it.cost)
+}
+
+fn Model.draws(self, first: Label, bond: Bond, second: Label) -> Bool {
+  @tree.households.any((_, it) => match bond {
+    :parent_of => (it.husband == first or it.wife == first) and it.children.has(second)
+    :husband_of => it.husband == first and it.wife == second
+  })
+}
+
+fn Model.reason(self, first: PersonId, bond: Bond, second: PersonId) -> Reason {
+  (ones, others) = (@parts(first), @parts(second))
+  if ones.is_empty() or others.is_empty() {
+    :not_in_tree
+  } else if ones.any(one => others.any(other => @draws(one, bond, other))) {
+    :drawn_to_duplicate
+  } else if bond is :husband_of and ones.any(one => others.any(other => @draws(other, bond, one))) {
+    :swapped
+  } else {
+    :not_drawn
+  }
+}
+
+fn Model.earliest_record(self, relationship: Relationship) -> RecordId? {
+  stating = @held.filter(record => {
+    attested([record], @key.subjects).any(it => it.relationship == relationship)
+  })
+
+  stating.map(record => (record.year, record.id)).min()?.1
+}
+
+fn Model.add_links(self, edit told: Debrief, one: PersonId, bond: Bond, other: PersonId) {
+  relationship = Relationship { first: one, bond, second: other }
+  if @score.missed.any(it => it.relationship == relationship)
+      and @earliest_record(relationship) is some(record) {
+    reason = @reason(one, bond, other)
+    told.missed_links.push(MissedLink {
+      first: @real(one),
+      bond,
+      second: @real(other),
+      record,
+      reason,
+    })
+  }
+
+  if @score.found.any(it => it.relationship == relationship)
+      and @earliest_record(relationship) is none {
+    told.inferred_links.push(InferredLink { first: @real(one), bond, second: @real(other) })
+  }
+
+  real = @key.family.people[other]
+  for from in @parts(one).sorted() {
+    for to in @parts(other).sorted() {
+      if not @score.wrong.has(Link { first: from, bond, second: to }) { continue }
+      truth = if bond is :husband_of {
+        real.spouses
+      } else {
+        [real.father, real.mother].filter_map(it => it)
+      }
+
+      told.false_links.push(FalseLink {
+        first: RealPerson { ..@real(one), label: from },
+        bond,
+        second: RealPerson { ..@real(other), label: to },
+        truth: truth.map(it => @real(it)),
+      })
+    }
+  }
+}
+
+fn Model.best_volumes(self) -> List<VolumeGain> {
+  var best = List<VolumeGain>()
+  reach = @reach(@held)
+  for volume in @shelves.volumes {
+    query = Query {
+      register: volume.register,
+      from: volume.from,
+      to: volume.to,
+      parish: volume.parish,
+      forename: none,
+    }
+
+    found = query.find(@shelves)
+    if found.is_empty() { continue }
+    gain = @reach(@shelves.records.filter(it => found.has(it.id) or @held.has(it))) - reach
+    if gain == 0 { continue }
+    best.insert(best.count(it => it.gain >= gain), VolumeGain {
+      volume: format.Flat { value: volume },
+      gain,
+    })
+
+    best.truncate(5)
+  }
+
+  best
+}
+
+fn Model.debrief(self) -> Debrief {
+  everyone =
+    Set.of(@held.flat_map(it => it.entries).map(it => @key.subjects[it.id])).keys().sorted()
+  var told = Debrief {
+    points: @score.points(),
+    possible_points: @score.possible_points(),
+    within_reach: @reach(@held),
+    people: @people(everyone),
+    missed_links: [],
+    false_links: [],
+    inferred_links: [],
+    best_volumes: @best_volumes(),
+  }
+
+  for one in everyone {
+    for other in everyone {
+      for bond in Bond.all { @add_links(edit told, one, bond, other) }
+    }
+  }
+
+  told
+}
+
+// The debrief of a careless player, who holds some of fifty years' records.
+fn checked_debrief(seed: u64) -> Debrief {
+  var rng = random.new(seed)
+  (whole, whole_key) = archive.generate(seed)
+  from = rng.between(1700, 1850)
+  (shelves, key) =
+    cut_down(whole, whole_key, whole.records.filter(it => from <= it.year < from + 50))
+  share = rng.float()
+  held = shelves.records.filter(_ => rng.chance(share))
+  tree = careless_tree(edit rng, key, held)
+
+  told = debrief_of(desk_holding(held.map(it => it.id), tree), shelves, key)
+  model = Model { tree, held, shelves, key, score: scoring.score(tree, shelves, key) }
+  expect json.encode(told) == json.encode(model.debrief())
+
+  costs = told.people.sum(it => it.cost) + 2 * (told.missed_links.size + told.false_links.size)
+  expect told.within_reach + 2 * told.inferred_links.size - costs == told.points
+  told
+}
+
+test "a debrief is what a plain model gives, and accounts for every point" (seed: u64) {
+  _ = checked_debrief(seed)
+}
+
+test "the model is tried on every kind of mistake" {
+  debriefs = List.filled_by(20, seed => checked_debrief(u64(seed)))
+  for reason in Reason.all {
+    expect debriefs.any(told => told.missed_links.any(it => it.reason == reason))
+  }
+
+  for bond in Bond.all {
+    expect debriefs.any(told => told.false_links.any(it => it.bond == bond))
+    expect debriefs.any(told => told.inferred_links.any(it => it.bond == bond))
+  }
+
+  people = debriefs.flat_map(told => told.people)
+  expect people.any(it => it.duplicates.size > 0 and it.misplaced.size > 0 and it.unplaced.size > 0)
+  expect people.any(it => it.who.value.label is none)
 }
