@@ -8,6 +8,7 @@ import ./archive { AnswerKey, Archive }
 import ./desk { Desk }
 import ./scoring
 import ./state { State }
+import ./study { Study }
 
 // Who is asking. The field is private, so that handlers can't read a row themselves.
 pub check Viewer { reader: Reader }
@@ -82,9 +83,28 @@ pub fn permit_early_close(state: State, tx: Tx, study_id: Str) {
 
 // While a study is open, a player could leave and join again to get more searches.
 pub fn permit_leaving(state: State, tx: Tx, study_id: Str) {
+  if not joined_study(state, tx.user_id, study_id).is_closed { fail still_open() }
+}
+
+pub fn is_sharing(state: State, viewer: Viewer, study_id: Str) -> Bool {
+  _ = joined_study(state, viewer.reader.owner, study_id)
+  state.sharers.has((study_id, viewer.reader.owner))
+}
+
+// Shares the writer's debrief with the study's convener, or takes it back.
+pub fn set_sharing(edit state: State, tx: Tx, study_id: Str, is_shared: Bool) {
+  _ = joined_study(state, tx.user_id, study_id)
+  if is_shared {
+    state.sharers.put((study_id, tx.user_id), ())
+  } else {
+    state.sharers.remove((study_id, tx.user_id))
+  }
+}
+
+fn joined_study(state: State, member: Str, study_id: Str) -> Study {
   study = error.found(state.studies.get(study_id))
-  if not study.players.has(tx.user_id) { fail not_joined() }
-  if not study.is_closed { fail still_open() }
+  if not study.players.has(member) { fail not_joined() }
+  study
 }
 
 fn not_joined() -> error.Error {

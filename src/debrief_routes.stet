@@ -1,15 +1,44 @@
-// The routes for a player's debrief.
-import server/http { Request, SignedIn }
+// The routes for a player's debrief, and for sharing it with the convener.
+import json { Json }
+import server/http { Request, Response, SignedIn }
 import server/verbs { Verbs }
 import ./access
 import ./debrief { Debrief, debrief_of }
 import ./state { database }
 
-pub fn add_routes(edit router: http.Router<Text>) { router.read("GET /studies/:id/debrief", show) }
+pub fn add_routes(edit router: http.Router<Text>) {
+  router.read("GET /studies/:id/debrief", show)
+  router.read("GET /studies/:id/sharing", show_sharing)
+  router.write("PUT /studies/:id/sharing", share)
+  router.write("DELETE /studies/:id/sharing", take_back)
+}
 
 fn show(caller: SignedIn<Text>, request: Request, id: Str) -> Debrief {
   database.read(request, state => {
     desk = access.desk_of(state, access.viewer_for(caller), id)
     debrief_of(desk, access.whole_archive(state, id), access.answer_key(state, id))
+  })
+}
+
+data Sharing is Json { shared: Bool }
+
+fn show_sharing(caller: SignedIn<Text>, request: Request, id: Str) -> Sharing {
+  database.read(request, state => {
+    Sharing { shared: access.is_sharing(state, access.viewer_for(caller), id) }
+  })
+}
+
+fn share(caller: SignedIn<Text>, request: Request, id: Str) -> Response {
+  database.write(request, caller, (state, tx) => {
+    access.set_sharing(edit state, tx, id, is_shared: true)
+    http.empty(204)
+  })
+}
+
+fn take_back(caller: SignedIn<Text>, request: Request, id: Str) -> Response {
+  database.write(request, caller, (state, tx) => {
+    tx.allow_when_full()
+    access.set_sharing(edit state, tx, id, is_shared: false)
+    http.empty(204)
   })
 }

@@ -453,6 +453,32 @@ test "a debrief opens at the close, and is refused just as the score is" with sc
   })
 }
 
+test "a player shares or takes back at any time, and nobody else's choice changes" with scenarios {
+  with_server(() => {
+    (ann, bo, cy) = (sign_up("ann"), sign_up("bo"), sign_up("cy"))
+    (study, other_study) = (open_study(ann), open_study(bo))
+    expect bo.post("{study}/players", "").status() == 200
+    if each(false, true) { expect ann.post("{study}/close", "").status() == 200 }
+
+    path = "{study}/sharing"
+    expect bo.get(path).body == `{"shared":false}`
+    for _ in 0..2 { expect bo.put(path, "").status() == 204 }
+    kill()
+    start([])
+    expect bo.get(path).body == `{"shared":true}`
+    expect ann.get(path).body == `{"shared":false}`
+    expect bo.get("{other_study}/sharing").body == `{"shared":false}`
+
+    for _ in 0..2 { expect bo.delete(path).status() == 204 }
+    expect bo.get(path).body == `{"shared":false}`
+
+    for method in ["GET", "PUT", "DELETE"] {
+      expect cy.call(method, path, "").text_at("error") == "not_joined"
+      expect cy.call(method, "/studies/unknown/sharing", "").status() == 404
+    }
+  })
+}
+
 // This runs in two worlds, and Ann does her research in only one. Then Bo and a guest try every
 // route, and the test fails if they're sent anything different.
 test "nobody else can tell what Ann has done in a study that they share" with scenarios {
@@ -465,6 +491,8 @@ test "nobody else can tell what Ann has done in a study that they share" with sc
       _ = ann.post("{study}/searches", query)
       put_person(ann, study, "john", [])
     })
+
+    expect bo.delete("{study}/people/john").status() == 404
   })
 }
 
@@ -579,6 +607,7 @@ fn set_up_customer(name: Str) -> Customer {
   }
 
   _ = owner.post("{closed}/close", "")
+  _ = owner.put("{closed}/sharing", "")
   Customer { people: [owner], leavers: [(spare, spare.new_request("POST", "/logout", ""))] }
 }
 

@@ -30,6 +30,10 @@ pub type State {
 
   // By study and player.
   pub desks: store.Table<(Text, Text), Private<Desk>> = store.Table(),
+
+  // Those who share their debrief, by study and player. It's no part of a desk, since it can change
+  // after the close.
+  pub sharers: store.Table<(Text, Text), ()> = store.Table(),
 }
 
 pub State is store.Tables
@@ -71,9 +75,10 @@ pub fn State.enroll(edit self, tx: Tx, study_id: Str) {
 // Takes a player out of a study. The study itself goes with its last player.
 pub fn State.withdraw(edit self, study_id: Str, player: Str) {
   // A new table won't compile until it's listed here.
-  State { studies: _, archives: _, answer_keys: _, desks: _ } = self
+  State { studies: _, archives: _, answer_keys: _, desks: _, sharers: _ } = self
 
   @desks.remove((study_id, player))
+  @sharers.remove((study_id, player))
   _ = @studies.update(study_id, study => study.players.retain((id, _) => id != player))
   if @studies.get(study_id) is some(study) and study.players.is_empty() {
     @studies.remove(study_id)
@@ -103,6 +108,10 @@ inline fn all_desk_changes(
   })
 }
 
+fn State.shares_only_as_player(self, study_id: Str, member: Str) -> Bool {
+  not @sharers.has((study_id, member)) or @studies.get(study_id)?.players.has(member) == true
+}
+
 pub State is saved_state.Stored {
   keeps_members = true
 
@@ -110,7 +119,7 @@ pub State is saved_state.Stored {
   // saved. It's also proved that nothing breaks a `keeps_rule`. state.tests breaks each one.
   fn rules(before: State, after: State, edit tx: Tx) {
     // A new table won't compile until it's listed here.
-    State { studies, archives, answer_keys, desks } = after
+    State { studies, archives, answer_keys, desks, sharers } = after
 
     true_convener =
       studies.all_new_values(before.studies, it => it.convener, id => id == tx.user_id)
@@ -226,6 +235,22 @@ pub State is saved_state.Stored {
 
     kept_others_stay = tx.keeps_rule("nobody takes another player out of a study", others_stay)
     proved require kept_others_stay
+
+    own_choice = sharers.all_changes(before.sharers, ((_, player), _, _) => player == tx.user_id)
+    kept_own_choice = tx.keeps_rule("only a player starts or ends their own sharing", own_choice)
+    proved require kept_own_choice
+
+    // Only the writer can have left, or begun to share.
+    shares_as_player = sharers.all_changes(before.sharers, ((study_id, _), _, _) => {
+      after.shares_only_as_player(study_id, tx.user_id)
+    })
+      and studies.all_changes(before.studies, (study_id, was, _) => {
+        was?.players.has(tx.user_id) != true or after.shares_only_as_player(study_id, tx.user_id)
+      })
+
+    kept_shares_as_player =
+      tx.keeps_rule("nobody shares in a study that they aren't in", shares_as_player)
+    proved require kept_shares_as_player
 
     // A request may break these, so they have messages, and get 409.
     has_room = studies.all_new_values(before.studies, it => it.players.size, size => size <= 100)

@@ -95,11 +95,13 @@ test "a removed member's rows are deleted, and nobody else's are" {
   }
 
   state.desks.insert(("shared", "bo"), desk_for("bo"))
+  for desk_key in state.desks.all().keys() { state.sharers.put(desk_key, ()) }
 
   state.remove_member(edit tx, "ann")
   expect state.studies.all().values().map(study => study.players.keys()) == [["bo"]]
   expect state.archives.all().keys() == ["shared"] and state.answer_keys.all().keys() == ["shared"]
   expect state.desks.all().keys() == [("shared", "bo")]
+  expect state.sharers.all().keys() == [("shared", "bo")]
 }
 
 test "a player can change only their own desk" {
@@ -260,4 +262,29 @@ test "a tree takes only entries that its player holds" {
   now.tree.put_person("john", [held, each(unordered, -1)])
   expect edit_desk(shelves, was, now) == "a tree takes only entries that its player holds"
   expect edit_desk(shelves, none, now) == "a tree takes only entries that its player holds"
+}
+
+// Ann convenes, and only Bo shares.
+fn with_bo_sharing() -> State {
+  var state = State {}
+  add_study(edit state, "s", ["ann", "bo", "cy"])
+  state.sharers.put(("s", "bo"), ())
+  state
+}
+
+test "only a player starts or ends their own sharing" {
+  (rule, before) = ("only a player starts or ends their own sharing", with_bo_sharing())
+  expect is_allowed(before, "cy", state => state.sharers.put(("s", "cy"), ()))
+  expect is_allowed(before, "bo", state => state.sharers.remove(("s", "bo")))
+  for other in ["ann", ""] {
+    expect broken_rule(before, other, state => state.sharers.put(("s", "cy"), ())) == rule
+    expect broken_rule(before, other, state => state.sharers.remove(("s", "bo"))) == rule
+  }
+}
+
+test "nobody shares in a study that they aren't in" {
+  (rule, before) = ("nobody shares in a study that they aren't in", with_bo_sharing())
+  expect broken_rule(before, "di", state => state.sharers.put((each("s", "t"), "di"), ())) == rule
+  expect broken_rule(before, "bo", state => add_study(edit state, "s", ["ann", "cy"])) == rule
+  expect is_allowed(before, "bo", state => state.withdraw("s", "bo"))
 }
