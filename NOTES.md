@@ -62,6 +62,7 @@
 - Links between the same two real people have `parent_of` first, and are then in order of their
   labels. A person's duplicates are in the order in which I added them, and their entries by id.
 - Nobody shares a debrief until they ask to, and only they can start or end that. Leaving ends it.
+  A deleted account leaves its studies a moment after the reply.
 - A convener is in their own class only if they share too. `?player=` takes a name exactly as the
   standings show it, and an empty one is nobody's.
 - Nobody can leave an open study, except by deleting their account.

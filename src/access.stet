@@ -5,6 +5,7 @@ import server/http
 import server/private_rows { Private, Reader }
 import server/saved_state { Tx }
 import ./archive { AnswerKey, Archive }
+import ./debrief { Debrief, debrief_of }
 import ./desk { Desk }
 import ./scoring
 import ./state { State }
@@ -56,7 +57,8 @@ pub fn whole_archive(state: State, study_id: Str) -> Frozen<Archive> {
   state.archive_of(study_id)
 }
 
-// Each player's name and points. That's all that anyone else ever learns of their desk.
+// Each player's name and points. That's all that anyone else learns of their desk, unless they
+// share their debrief.
 pub fn final_points(state: State, study_id: Str) -> List<(Text, Int)> {
   claim if succeeds {
     state.studies.row(study_id) is some(study) and study.is_closed
@@ -67,6 +69,36 @@ pub fn final_points(state: State, study_id: Str) -> List<(Text, Int)> {
     desk = desk_of(state, Viewer { reader: private_rows.read_as(player) }, study_id)
     (copy name, scoring.score(desk.tree, archive, key).points())
   })
+}
+
+// The debrief of the player with this name, for the convener with whom they share it.
+pub fn shared_debrief(state: State, viewer: Viewer, study_id: Str, name: Str) -> Debrief {
+  study = taught_study(state, viewer, study_id)
+  for player, its_name in study.players {
+    if its_name != name { continue }
+    desk = shared_desk(state, viewer, study_id, player) else continue
+    return debrief_of(desk, whole_archive(state, study_id), answer_key(state, study_id))
+  }
+
+  fail error.not_found()
+}
+
+// Returns none if the player isn't sharing. It's private, since a desk tells more than its debrief.
+fn shared_desk(state: State, viewer: Viewer, study_id: Str, player: Str) -> Desk? {
+  _ = taught_study(state, viewer, study_id)
+  if not state.sharers.has((study_id, player)) { return none }
+  desk_of(state, Viewer { reader: private_rows.read_as(player) }, study_id)
+}
+
+// A closed study, of which the viewer is the convener and still a player.
+fn taught_study(state: State, viewer: Viewer, study_id: Str) -> Study {
+  study = error.found(state.studies.get(study_id))
+  if study.convener != viewer.reader.owner or not study.players.has(study.convener) {
+    fail error.forbidden("Only its convener can see a study's class.", code: "not_convener")
+  }
+
+  if not study.is_closed { fail still_open() }
+  study
 }
 
 pub fn permit_play(state: State, tx: Tx, study_id: Str) {

@@ -13,9 +13,16 @@ pub fn add_routes(edit router: http.Router<Text>) {
   router.write("DELETE /studies/:id/sharing", take_back)
 }
 
-fn show(caller: SignedIn<Text>, request: Request, id: Str) -> Debrief {
+// An empty name is nobody's, so that a convener isn't sent their own debrief in place of another.
+data Whose { player: Text? }
+Whose is http.Query { null_is_none = false }
+
+fn show(caller: SignedIn<Text>, request: Request, id: Str, whose: Whose) -> Debrief {
   database.read(request, state => {
-    desk = access.desk_of(state, access.viewer_for(caller), id)
+    viewer = access.viewer_for(caller)
+    if whose.player is some(name) { return access.shared_debrief(state, viewer, id, name) }
+
+    desk = access.desk_of(state, viewer, id)
     debrief_of(desk, access.whole_archive(state, id), access.answer_key(state, id))
   })
 }

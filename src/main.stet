@@ -28,6 +28,7 @@ claim never uses private_rows.read_as except [
   access.writer_for,
   access.answer_key,
   access.final_points,
+  access.shared_desk,
   state.State.rules,
 ]
 

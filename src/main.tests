@@ -479,6 +479,78 @@ test "a player shares or takes back at any time, and nobody else's choice change
   })
 }
 
+// Ann convenes, and Bob and Cy play. Each of those two has muddled a different baptism.
+fn set_up_class() -> (Text, TestClient, TestClient, TestClient) {
+  (ann, bob, cy) = (sign_up("ann"), sign_up("bob"), sign_up("cy"))
+  study = open_study(ann, generous)
+  for at, player in [bob, cy] {
+    expect player.post("{study}/players", "").status() == 200
+    _ = find_baptism(player, study)
+    for query in queries(player, study)[12 * at..12 * at + 12] {
+      _ = player.post("{study}/searches", query)
+    }
+
+    entries = records_of(player, study)[at].entries.map(it => it.id)
+    expect put_person(player, study, "muddle-{at}", entries).status() == 204
+  }
+
+  (study, ann, bob, cy)
+}
+
+test "only the convener gets a player's debrief, after the close, while it's shared"
+    with scenarios {
+  with_server(() => {
+    (study, ann, bob, cy) = set_up_class()
+    (stranger, bobs) = (sign_up("di"), "{study}/debrief?player=bob")
+    expect bob.put("{study}/sharing", "").status() == 204
+    for name in ["bob", "cy", "nobody"] {
+      refused = ann.get("{study}/debrief?player={name}")
+      expect refused.status() == 409 and refused.text_at("error") == "still_open"
+    }
+
+    expect cy.get(bobs).text_at("error") == "not_convener"
+
+    expect ann.post("{study}/close", "").status() == 200
+    kill()
+    start([])
+    own = bob.get("{study}/debrief").body
+    expect ann.get(bobs).body == own and own.contains("muddle-0")
+    for name in ["cy", "nobody", "ann", "Bob", ""] {
+      expect ann.get("{study}/debrief?player={name}").status() == 404
+    }
+
+    for other in [bob, cy, stranger] {
+      refused = other.get(bobs)
+      expect refused.status() == 403 and refused.text_at("error") == "not_convener"
+    }
+
+    expect ann.get("/studies/unknown/debrief?player=bob").status() == 404
+
+    expect cy.put("{study}/sharing", "").status() == 204
+    expect bob.delete("{study}/sharing").status() == 204
+    expect ann.get(bobs).status() == 404
+    expect ann.get("{study}/debrief?player=cy").body == cy.get("{study}/debrief").body
+    expect cy.delete("{study}/players/me").status() == 204
+    expect ann.get("{study}/debrief?player=cy").status() == 404
+    expect bob.get("{study}/debrief").body == own
+
+    expect bob.put("{study}/sharing", "").status() == 204
+    expect ann.delete("{study}/players/me").status() == 204
+    expect ann.get(bobs).text_at("error") == "not_convener"
+  })
+}
+
+test "deleting an account ends its sharing" with scenarios {
+  with_server(() => {
+    (study, ann, bob, _) = set_up_class()
+    expect bob.put("{study}/sharing", "").status() == 204
+    expect ann.post("{study}/close", "").status() == 200
+    expect bob.delete("/me").status() == 204
+    wait(1s)  // They're taken out of their studies in the background.
+    expect ann.get("{study}/debrief?player=bob").status() == 404
+  })
+}
+
 // This runs in two worlds, and Ann does her research in only one. Then Bo and a guest try every
 // route, and the test fails if they're sent anything different.
 test "nobody else can tell what Ann has done in a study that they share" with scenarios {
