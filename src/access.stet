@@ -5,6 +5,7 @@ import server/http
 import server/private_rows { Private, Reader }
 import server/saved_state { Tx }
 import ./archive { AnswerKey, Archive }
+import ./class { Class, class_of, outline_of }
 import ./debrief { Debrief, debrief_of }
 import ./desk { Desk }
 import ./scoring
@@ -81,6 +82,17 @@ pub fn shared_debrief(state: State, viewer: Viewer, study_id: Str, name: Str) ->
   }
 
   fail error.not_found()
+}
+
+// Those who share their debriefs with the convener, taken together.
+pub fn shared_class(state: State, viewer: Viewer, study_id: Str) -> Class {
+  study = taught_study(state, viewer, study_id)
+  (key, archive) = (answer_key(state, study_id), whole_archive(state, study_id))
+  outlines = study.players.filter_map((player, name) => {
+    outline_of(name, try shared_desk(state, viewer, study_id, player), archive, key)
+  })
+
+  class_of(outlines, key.family)
 }
 
 // Returns none if the player isn't sharing. It's private, since a desk tells more than its debrief.

@@ -3,6 +3,7 @@ import json { Json }
 import server/http { Request, Response, SignedIn }
 import server/verbs { Verbs }
 import ./access
+import ./class { Class }
 import ./debrief { Debrief, debrief_of }
 import ./state { database }
 
@@ -11,6 +12,7 @@ pub fn add_routes(edit router: http.Router<Text>) {
   router.read("GET /studies/:id/sharing", show_sharing)
   router.write("PUT /studies/:id/sharing", share)
   router.write("DELETE /studies/:id/sharing", take_back)
+  router.read("GET /studies/:id/class", show_class)
 }
 
 // An empty name is nobody's, so that a convener isn't sent their own debrief in place of another.
@@ -48,4 +50,8 @@ fn take_back(caller: SignedIn<Text>, request: Request, id: Str) -> Response {
     access.set_sharing(edit state, tx, id, is_shared: false)
     http.empty(204)
   })
+}
+
+fn show_class(caller: SignedIn<Text>, request: Request, id: Str) -> Class {
+  database.read(request, state => access.shared_class(state, access.viewer_for(caller), id))
 }

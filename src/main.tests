@@ -8,7 +8,8 @@ import server/scenarios {
   Reply, TestClient, anonymous, as_user, day, kill, move_clock, start, wait,
 }
 import server/two_worlds
-import ./archive { Archive, Volume }
+import ./archive { AnswerKey, Archive, Volume }
+import ./family { Family, Person }
 import ./records { Entry, EntryId, Record, Register }
 import ./search { Query }
 import ./study { Study }
@@ -540,6 +541,85 @@ test "only the convener gets a player's debrief, after the close, while it's sha
   })
 }
 
+// The class has just this player, and the first ten of the people in their own debrief.
+fn expect_class_of_one(taught: Reply, name: Str, own: Reply) {
+  row = json.object()
+    .put("player", name)
+    .put("points", own.int_at("points"))
+    .put("within_reach", own.int_at("within_reach"))
+  expect taught.json_at("players") == "[{row.finish()}]"
+  expect own.int_at("people.size") > 10 and taught.int_at("hardest.size") == 10
+  for at in 0..10 {
+    for field in ["person", "name", "born", "cost"] {
+      expect taught.json_at("hardest.{at}.{field}") == own.json_at("people.{at}.{field}")
+    }
+  }
+}
+
+test "the convener's class has just those who are sharing now" with scenarios {
+  with_server(() => {
+    (study, ann, bob, cy) = set_up_class()
+    path = "{study}/class"
+    expect bob.put("{study}/sharing", "").status() == 204
+    expect ann.get(path).text_at("error") == "still_open"
+    expect cy.get(path).text_at("error") == "not_convener"
+
+    expect ann.post("{study}/close", "").status() == 200
+    kill()
+    start([])
+    expect_class_of_one(ann.get(path), "bob", bob.get("{study}/debrief"))
+    for other in [bob, cy, sign_up("di")] {
+      expect other.get(path).text_at("error") == "not_convener"
+    }
+
+    expect cy.put("{study}/sharing", "").status() == 204
+    expect bob.delete("{study}/sharing").status() == 204
+    expect_class_of_one(ann.get(path), "cy", cy.get("{study}/debrief"))
+
+    expect cy.delete("{study}/players/me").status() == 204
+    expect ann.get(path).body == `{"players":[],"hardest":[]}`
+    expect ann.delete("{study}/players/me").status() == 204
+    expect ann.get(path).text_at("error") == "not_convener"
+  })
+}
+
+test "a class is in the standings' order, and not that in which they shared" with scenarios {
+  with_server(() => {
+    (study, ann, bob, cy) = set_up_class()
+    (zoe, di) = (sign_up("zoe"), sign_up("di"))
+    for player in [di, zoe] { expect player.post("{study}/players", "").status() == 200 }
+    for player in [zoe, cy, di, ann, bob] {
+      expect player.put("{study}/sharing", "").status() == 204
+    }
+
+    expect ann.post("{study}/close", "").status() == 200
+
+    (taught, standings) = (ann.get("{study}/class"), ann.get("{study}/standings"))
+    for at in 0..5 {
+      expect taught.text_at("players.{at}.player") == standings.text_at("standings.{at}.player")
+    }
+  })
+}
+
+test "a player who shares and leaves at once is left out of the class" with scenarios {
+  with_server(() => {
+    (ann, bo) = (sign_up("ann"), sign_up("bo"))
+    study = open_study(ann)
+    expect bo.post("{study}/players", "").status() == 200
+    expect ann.post("{study}/close", "").status() == 200
+    (shared, left, taught) = simulate(only: [], () => {
+      tasks.all(
+        () => bo.put("{study}/sharing", "").status(),
+        () => bo.delete("{study}/players/me").status(),
+        () => ann.get("{study}/class").status(),
+      )
+    })
+
+    expect shared is 204 | 403 and left == 204 and taught == 200
+    expect ann.get("{study}/class").json_at("players") == "[]"
+  })
+}
+
 test "deleting an account ends its sharing" with scenarios {
   with_server(() => {
     (study, ann, bob, _) = set_up_class()
@@ -647,6 +727,69 @@ test "before the close, nobody can tell what's in the records that they haven't 
     expect put_person(bo, study, "john", [2]).text_at("error") == "not_held"
     expect put_person(bo, study, "john", [0, 1]).status() == 204
     expect bo.get("{study}/warnings").int_at("warnings.size") > 0
+  })
+}
+
+// Given a member's id, this adds a study that they convene, and exits. Its archive has one baptism,
+// since two_worlds tries every id that it sees in every route.
+fn tiny_main() -> u8 {
+  [convener] = Env.args() else return main()
+  add_tiny_study(convener.text()) catch _ { return 1 }
+  0
+}
+
+fn add_tiny_study(convener: Str) {
+  john = Entry { id: 0, role: :infant, forename: "John", surname: "Q.", sex: :male }
+  entries: List<Entry> = [john, Entry { ..john, id: 1, role: :father }]
+  baptism = Record { id: 0, register: :baptisms, parish: :aldwick, year: 1710, entries }
+  shelves = Archive { surname: "Q.", volumes: [rigged_volume(:baptisms)], records: [baptism] }
+
+  father = Person { forename: :john, surname: "Q.", born: 1680 }
+  people: List<Person> = [father, Person { ..father, born: 1710, father: 0 }]
+  answers = AnswerKey { family: Family { surname: "Q.", people }, subjects: [1, 0] }
+  with saved_state.Store = database.open() {
+    database.change(rules.no_caller(), (state, tx) => {
+      saved_state.act_as(edit tx, convener)
+      study = Study { title: "Tiny", convener, searches_per_day: 1, closes_at: tx.now + 24h }
+      state.add_study("rigged", study, Frozen.of(shelves), Frozen.of(answers))
+    })
+  }
+}
+
+fn with_tiny_server(scenario: fn()) { scenarios.run(tiny_main, scenario) }
+
+// The worlds differ in what Bo ordered and drew, but not in his points. Either Bo has taken his
+// debrief back from Ann, or he still shares it and it's Cy who looks.
+test "after the close, a debrief tells nothing to anyone with whom it isn't shared" with scenarios {
+  set_time_limit(3m)
+  is_shared = each(false, true)
+  two_worlds.run(with_tiny_server, worlds => {
+    joined = anonymous().post("/join", "name=ann&password=ann+password", :form)
+    (ann, bo, cy) = (as_user("ann").with_login(joined), sign_up("bo"), sign_up("cy"))
+    kill()
+    expect scenarios.run_command(joined.text_at("id")).exit_code == 0
+    start([])
+
+    study = "/studies/rigged"
+    for player in [ann, bo, cy] {
+      expect player.post("{study}/players", "").status() == 200
+      expect player.put("{study}/sharing", "").status() == 204
+    }
+
+    outsider = if is_shared { cy } else { ann }
+    _ = worlds.secretly(owner: bo, outsiders: [outsider, anonymous()], () => {
+      expect search_rigged(bo, :baptisms).int_at("records.size") == 1
+      put_person(bo, study, "john", [0])
+    })
+
+    for path in ["people/john", "households/john"] {
+      expect outsider.delete("{study}/{path}").status() == 404
+    }
+
+    expect outsider.put("{study}/households/john", `{"husband":"john"}`).status() == 409
+    if not is_shared { expect bo.delete("{study}/sharing").status() == 204 }
+    expect ann.post("{study}/close", "").status() == 200
+    worlds.also_get(["{study}/debrief?player=bo"])
   })
 }
 

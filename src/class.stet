@@ -1,0 +1,50 @@
+// What a convener sees of the players who share their debriefs.
+import format
+import json { Json }
+import ./archive { AnswerKey, Archive }
+import ./desk { Desk }
+import ./entry_costs { PersonCost, costly_people }
+import ./family { Family, PersonId }
+import ./reach { within_reach }
+import ./real_person { RealPerson }
+import ./records { entries_in }
+import ./scoring
+
+// The part of one player's debrief that the class needs. The rest takes far longer to work out.
+pub data Outline { player: Text, points: Int, within_reach: Int, people: List<PersonCost> }
+
+pub fn outline_of(player: Str, desk: Desk, archive: Archive, key: AnswerKey) -> Outline {
+  held = desk.notebook.held(archive.records)
+  score = scoring.score(desk.tree, archive, key)
+  Outline {
+    player,
+    points: score.points(),
+    within_reach: within_reach(held, key.subjects),
+    people: costly_people(desk.tree, score.identities, entries_in(held), key),
+  }
+}
+
+pub data PlayerRow { player: Text, points: Int, within_reach: Int }
+pub data HardPerson { who: format.Flat<RealPerson>, cost: Int }
+pub data Class { players: List<PlayerRow>, hardest: List<HardPerson> }
+pub Class is Json
+
+// Players who tie stay in the order given, which is how the standings have them.
+pub fn class_of(outlines: [Outline], family: Family) -> Class {
+  var costs = Map<PersonId, Int>()
+  for outline in outlines {
+    for each in outline.people { costs.get_or_insert(each.who.value.person, 0) += each.cost }
+  }
+
+  costliest = costs.entry_list().sorted_by(it => (-it.value, it.key))
+  players = outlines.map(it => {
+    PlayerRow { player: it.player, points: it.points, within_reach: it.within_reach }
+  })
+
+  Class {
+    players: players.sorted_by(it => -it.points),
+    hardest: costliest.first_items(10).map(it => {
+      HardPerson { who: format.Flat { value: RealPerson(family, it.key, none) }, cost: it.value }
+    }),
+  }
+}
