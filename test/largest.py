@@ -2,6 +2,7 @@
 # Plays the largest study that the limits allow against the built server: 100 players, two of whom
 # have full trees. It runs in an empty folder, with the program's path in PROGRAM and a free port in
 # PORT.
+import collections
 import http.client
 import json
 import os
@@ -25,7 +26,7 @@ def call(token, method, path, body=None, status=200):
     connection.request(method, path, None if body is None else json.dumps(body), headers)
     answer = connection.getresponse()
     text = answer.read()
-    route = f"{method} {'/'.join(path.split('/')[1:4:2])}"
+    route = f"{method} {'/'.join(path.split('?')[0].split('/')[1:4:2])}"
     slowest[route] = max(slowest.get(route, 0), time.monotonic() - began)
     assert answer.status == status, (method, path, answer.status, text)
     return json.loads(text) if text else None
@@ -99,6 +100,17 @@ try:
     assert clash_sizes(bo, (line + marriages)[::-1]) == [998]
     assert slowest["GET studies/warnings"] < 1
 
+    # Everyone shares, and the rest have spent a day's searches and muddled all that they found.
+    for number, player in enumerate(others[1:]):
+        found = []
+        for volume in volumes[number % 50 :: 4][:20]:
+            records = call(player, "POST", f"{study}/searches", volume)["records"]
+            found += [entry["id"] for record in records for entry in record["entries"]]
+        for part in range(5):
+            call(player, "PUT", f"{study}/people/{label(part)}", {"entries": found[part::5]}, 204)
+    for player in [ann, *others]:
+        call(player, "PUT", f"{study}/sharing", status=204)
+
     # It's all really on the disk.
     tree, warnings = call(ann, "GET", f"{study}/tree"), call(ann, "GET", f"{study}/warnings")
     server.kill()
@@ -114,6 +126,20 @@ try:
     assert [row["points"] for row in standings if row["player"] == "ann"] == [score["points"]]
     records = call(ann, "GET", f"{study}/family")["records"]
     assert score["missed"] and all(0 <= missed["record"] < len(records) for missed in score["missed"])
+
+    taught, costs = call(ann, "GET", f"{study}/class"), collections.Counter()
+    assert [row["player"] for row in taught["players"]] == [row["player"] for row in standings]
+    for row, standing in zip(taught["players"], standings):
+        told = call(ann, "GET", f"{study}/debrief?player={row['player']}")
+        assert row["points"] == told["points"] == standing["points"] and row["within_reach"] == told["within_reach"]
+        links = len(told["inferred_links"]) - len(told["missed_links"]) - len(told["false_links"])
+        assert told["within_reach"] + 2 * links - sum(it["cost"] for it in told["people"]) == told["points"]
+        costs.update({it["person"]: it["cost"] for it in told["people"]})
+    hardest = sorted(costs.items(), key=lambda it: (-it[1], it[0]))[:10]
+    assert [(it["person"], it["cost"]) for it in taught["hardest"]] == hardest
+    assert call(ann, "GET", f"{study}/debrief")["points"] == score["points"]
+    for route in ["GET studies/class", "GET studies/debrief", "PUT studies/sharing"]:
+        assert slowest[route] < 1, route
 
     server.terminate()
     assert server.wait(timeout=30) == 0, "the server didn't stop cleanly"
