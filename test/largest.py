@@ -1,12 +1,13 @@
 #!/usr/bin/env python3
-# Plays the largest study that the limits allow against the built server: 100 players, two of whom
-# have full trees. It runs in an empty folder, with the program's path in PROGRAM and a free port in
+# Plays the largest study that the limits allow against the built server: 100 players, one of whom
+# has a full tree. It runs in an empty folder, with the program's path in PROGRAM and a free port in
 # PORT.
 import collections
 import http.client
 import json
 import os
 import subprocess
+import sys
 import time
 
 slowest = {}
@@ -53,6 +54,26 @@ def clash_sizes(player, households):
     return [len(warning["people"]) for warning in warnings]
 
 
+# Fills a second tree with clashes. That takes up to a minute, so only slow/clashes.sh asks for it.
+def draw_clashes(bo):
+    for number in range(3000):
+        call(bo, "PUT", f"{study}/people/{label(number)}", {"entries": []}, 204)
+
+    # 250 women, each the mother of her own great-great-grandchild.
+    households = []
+    for first in range(0, 3000, 12):
+        households += [(first + at + 5, first + at, [first + at + 1]) for at in range(3)]
+        households.append((first + 3, first, [first + 4, first + 8, first + 9, first + 10, first + 11]))
+    assert clash_sizes(bo, households) == [5] * 250
+
+    # The slowest tree that's known has one clash that needs 998 people, with many ways through it.
+    # It goes down 866 generations, and 133 marriages of 91 years apart can't quite lead back up.
+    line = [(at, at + 1, [at + 2, 1000 + 2 * at, 1001 + 2 * at]) for at in range(865)]
+    spouses = [866, *range(2800, 2932), 0]
+    marriages = [(husband, wife, []) for husband, wife in zip(spouses, spouses[1:])]
+    assert clash_sizes(bo, (line + marriages)[::-1]) == [998]
+
+
 server, connection = start()
 try:
     ann = sign_up("ann")
@@ -81,24 +102,8 @@ try:
     loop = {"husband": label(1998), "children": [label(0)]}
     assert call(ann, "PUT", f"{study}/households/{label(999)}", loop, 409)["error"] == "own_ancestor"
 
-    bo = others[0]
-    for number in range(3000):
-        call(bo, "PUT", f"{study}/people/{label(number)}", {"entries": []}, 204)
-
-    # 250 women, each the mother of her own great-great-grandchild.
-    households = []
-    for first in range(0, 3000, 12):
-        households += [(first + at + 5, first + at, [first + at + 1]) for at in range(3)]
-        households.append((first + 3, first, [first + 4, first + 8, first + 9, first + 10, first + 11]))
-    assert clash_sizes(bo, households) == [5] * 250
-
-    # The slowest tree that's known has one clash that needs 998 people, with many ways through it.
-    # It goes down 866 generations, and 133 marriages of 91 years apart can't quite lead back up.
-    line = [(at, at + 1, [at + 2, 1000 + 2 * at, 1001 + 2 * at]) for at in range(865)]
-    spouses = [866, *range(2800, 2932), 0]
-    marriages = [(husband, wife, []) for husband, wife in zip(spouses, spouses[1:])]
-    assert clash_sizes(bo, (line + marriages)[::-1]) == [998]
-    assert slowest["GET studies/warnings"] < 1
+    if "--clashes" in sys.argv:
+        draw_clashes(others[0])
 
     # Everyone shares, and the rest have spent a day's searches and muddled all that they found.
     for number, player in enumerate(others[1:]):
@@ -138,7 +143,7 @@ try:
     hardest = sorted(costs.items(), key=lambda it: (-it[1], it[0]))[:10]
     assert [(it["person"], it["cost"]) for it in taught["hardest"]] == hardest
     assert call(ann, "GET", f"{study}/debrief")["points"] == score["points"]
-    for route in ["GET studies/class", "GET studies/debrief", "PUT studies/sharing"]:
+    for route in ["GET studies/warnings", "GET studies/class", "GET studies/debrief", "PUT studies/sharing"]:
         assert slowest[route] < 1, route
 
     server.terminate()
