@@ -97,13 +97,26 @@ pub fn shared_class(state: State, viewer: Viewer, study_id: Str) -> Class {
 
 // Returns none if the player isn't sharing. It's private, since a desk tells more than its debrief.
 fn shared_desk(state: State, viewer: Viewer, study_id: Str, player: Str) -> Desk? {
+  claim if succeeds { may_teach(state, viewer, study_id) }
+  claim if succeeds {
+    (result is none) == (state.sharers.row((study_id, player)) is none)
+  }
+
   _ = taught_study(state, viewer, study_id)
   if not state.sharers.has((study_id, player)) { return none }
   desk_of(state, Viewer { reader: private_rows.read_as(player) }, study_id)
 }
 
-// A closed study, of which the viewer is the convener and still a player.
+spec fn may_teach(state: State, viewer: Viewer, study_id: Str) -> Bool {
+  state.studies.row(study_id) is some(study)
+    and study.is_closed
+    and study.convener == viewer.id()
+    and study.players.has(viewer.id())
+}
+
 fn taught_study(state: State, viewer: Viewer, study_id: Str) -> Study {
+  claim succeeds == may_teach(state, viewer, study_id)
+
   study = error.found(state.studies.get(study_id))
   if study.convener != viewer.reader.owner or not study.players.has(study.convener) {
     fail error.forbidden("Only its convener can see a study's class.", code: "not_convener")

@@ -22,7 +22,8 @@ import ./study_routes
 import ./tree_routes
 
 // Until a study's close, nothing can read its answers, and a desk can only be read for its owner.
-// That takes this claim and those in access.stet.
+// After it, a desk is also read for its points, and for a convener with whom it's shared. That
+// takes this claim and those in access.stet.
 claim never uses private_rows.read_as except [
   access.viewer_for,
   access.writer_for,
