@@ -14,7 +14,11 @@ pub data Identity {
 }
 
 // Everyone who has an entry is taken to be whoever most of their entries are about.
-spec fn are_likeliest(identities: Map<Label, Identity>, tree: Tree, subjects: [PersonId]) -> Bool {
+pub spec fn are_likeliest(
+  identities: Map<Label, Identity>,
+  tree: Tree,
+  subjects: [PersonId],
+) -> Bool {
   every label: Label {
     if identities.get(label) is some(identity) {
       identity.is_likeliest(tree.entries_of(label), subjects)
@@ -34,7 +38,7 @@ spec fn Identity.is_likeliest(self, entries: [EntryId], subjects: [PersonId]) ->
 }
 
 // Of the parts of one real person, exactly one isn't a duplicate, and no other is larger.
-spec fn have_one_principal_each(identities: Map<Label, Identity>) -> Bool {
+pub spec fn have_one_principal_each(identities: Map<Label, Identity>) -> Bool {
   every label, part in identities {
     any _, principal in identities {
       principal.person == part.person

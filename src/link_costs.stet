@@ -35,7 +35,10 @@ pub fn missed_links(
   tree: Tree,
   family: Family,
 ) -> List<MissedLink> {
+  claim result.size == stated.count(it => is_among(it, score.missed))
+
   missed = Set.of(score.missed.map(it => it.relationship))
+  proof count_same(stated, it => missed.has(it.relationship), it => is_among(it, score.missed))
   drawn = Set.of(links_in(tree).filter_map(link => meaning_of(link, score.identities)))
   labels = earning_labels(score.identities)
   links = stated.filter(it => missed.has(it.relationship)).map(it => {
@@ -67,6 +70,8 @@ fn why_missed(
 }
 
 pub fn false_links(score: Score, family: Family) -> List<FalseLink> {
+  claim result.size == score.wrong.size
+
   labels = earning_labels(score.identities)
   links = score.wrong.sorted_by(it => (Int(it.bond), it.first[..], it.second[..])).map(link => {
     (first, second) = (score.identities[link.first].person, score.identities[link.second].person)
@@ -87,6 +92,8 @@ pub fn false_links(score: Score, family: Family) -> List<FalseLink> {
 }
 
 pub fn inferred_links(score: Score, stated: [Attested], family: Family) -> List<InferredLink> {
+  claim result.size == score.found.count(it => not is_among(it, stated))
+
   known = Set.of(stated.map(it => it.relationship))
   labels = earning_labels(score.identities)
   links = score.found.filter(it => not known.has(it.relationship)).map(it => {
@@ -109,4 +116,8 @@ fn earning_labels(identities: Map<Label, Identity>) -> Map<PersonId, Label> {
   }
 
   labels
+}
+
+pub spec fn is_among(one: Attested, others: [Attested]) -> Bool {
+  others.any(it => it.relationship == one.relationship)
 }

@@ -3,15 +3,30 @@ import format
 import json { Json }
 import ./archive { Archive, Volume }
 import ./family { PersonId }
-import ./records { Record, entries_in }
+import ./records { EntryId, Record, entries_in }
 import ./relationships { attested }
 import ./scoring { points_per_relationship }
 
 // What a score's `possible_points` would be if these records were the whole archive.
 pub fn within_reach(held: [Record], subjects: [PersonId]) -> Int {
+  claim result
+    == entries_in(held).size
+      - by_person(entries_in(held), subjects).size
+      + 2 * attested(held, subjects).size
+
   entries = entries_in(held)
-  people = entries.group_by(entry => subjects[entry])
-  entries.size - people.size + points_per_relationship * attested(held, subjects).size
+  joins = entries.size - by_person(entries, subjects).size
+  joins + points_per_relationship * attested(held, subjects).size
+}
+
+// These entries, by whom they're really about.
+pub fn by_person(entries: [EntryId], subjects: [PersonId]) -> Map<PersonId, List<EntryId>> {
+  claim every entry in entries { subjects.get(entry) is some(person) and result.has(person) }
+  claim every person, group in result {
+    not group.is_empty() and identical(group, entries.filter(it => subjects.get(it) == person))
+  }
+
+  entries.group_by(entry => subjects[entry])
 }
 
 pub data VolumeGain { volume: format.Flat<Volume>, gain: Int }

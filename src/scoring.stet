@@ -37,7 +37,7 @@ pub fn Score.points(self) -> Int {
   @joins() - misplaced + points_per_relationship * (@found.size - @wrong.size)
 }
 
-spec fn entry_points(identities: Map<Label, Identity>) -> Int {
+pub spec fn entry_points(identities: Map<Label, Identity>) -> Int {
   identities.values().sum(it => it.own_entries - 1 - it.misplaced.size)
 }
 
