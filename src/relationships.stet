@@ -70,8 +70,9 @@ pub fn attested(records: [Record], subjects: [PersonId]) -> List<Attested> {
 
   var found = List<Attested>(), seen = Set<Relationship>()
   for done, record in records {
-    // What has been seen is just what the records so far state.
     invariant lists_once(found, seen)
+
+    // What has been seen is just what the records so far state.
     invariant every each: Relationship {
       seen.has(each) == each.is_stated_in(records[..done], subjects)
     }

@@ -10,12 +10,6 @@ pub proof fn same_items_same_sum<T: Exact>(ones: [T], others: [T], f: fn(T) -> I
   permutation_sum(ones, others, f)
 }
 
-pub proof fn one_match<G: Exact, K: Exact>(groups: [G], name: fn(G) -> K, wanted: K, amount: Int) {
-  require groups.all_distinct(name)
-  claim groups.sum(it => if name(it) == wanted { amount } else { 0 })
-    == if groups.any(it => name(it) == wanted) { amount } else { 0 }
-}
-
 // Subtotals add up to the total, if each item is in one group.
 pub proof fn subtotals<T: Exact, G: Exact, K: Exact>(
   items: [T],
@@ -35,18 +29,6 @@ pub proof fn subtotals<T: Exact, G: Exact, K: Exact>(
   }
 
   claim groups.sum(subtotal) == items.sum(amount)
-
-  prove every item in items {
-    amount(item) == groups.sum(it => if name(it) == group_of(item) { amount(item) } else { 0 })
-  } by {
-    one_match(groups, name, group_of(item), amount(item))
-  }
-
-  prove every group in groups {
-    subtotal(group) == items.sum(it => if name(group) == group_of(it) { amount(it) } else { 0 })
-  } by {
-    filter_sum(items, it => group_of(it) == name(group), amount)
-  }
 
   sum_by_rows_or_columns(
     groups,
