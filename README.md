@@ -38,6 +38,7 @@ api $study/warnings
 
 api $study/close -X POST
 api $study/standings
+api $study/debrief
 ```
 
 If that search finds nothing, try other years.
@@ -66,7 +67,10 @@ The rest are under `/studies/:id`.
 | `GET /tree`, `GET /warnings` | Your tree, and what's impossible in it |
 | `POST /close` | Closes the study early, if you opened it |
 | `GET /standings`, `/score`, `/family` | After the close: everyone's points, your own in detail, and the real family with every surviving record |
-| `DELETE /players/me` | After the close, deletes your work and your place in the standings |
+| `GET /debrief` | After the close, where your points went |
+| `PUT`, `DELETE` or `GET /sharing` | Shares your debrief with the convener, takes it back, or says whether it's `shared` |
+| `GET /class`, `GET /debrief?player=NAME` | After the close, for the convener: those who share, and one of their debriefs |
+| `DELETE /players/me` | After the close, deletes your work and your place in the standings, and ends your sharing |
 
 A label is 1 to 40 lower-case letters, digits and hyphens, of your own choosing.
 
@@ -105,6 +109,67 @@ years are, it gives the gap instead, and names no entries.
 A true link with no surviving record neither earns nor costs. If you split one real person into
 several, only the part with the most of their entries earns points for links.
 
+## Reading a debrief
+
+Say that you held just the baptisms of Ann and Mary, which both name their parents, John and Sarah.
+You drew a John for each baptism, married both to Sarah, and gave each his own daughter.
+
+```json
+{
+  "points": 9, "possible_points": 14, "within_reach": 12,
+  "people": [
+    {"person": 0, "name": "John Webb", "born": 1770, "label": "john-1",
+     "duplicates": ["john-2"], "misplaced": [], "unplaced": [], "cost": 1}
+  ],
+  "missed_links": [
+    {"first": {"person": 0, "name": "John Webb", "born": 1770, "label": "john-1"},
+     "bond": "parent_of",
+     "second": {"person": 3, "name": "Mary Webb", "born": 1802, "label": "mary"},
+     "record": 0, "reason": "drawn_to_duplicate"}
+  ],
+  "false_links": [],
+  "inferred_links": [],
+  "best_volumes": [
+    {"register": "marriages", "parish": "aldwick", "from": 1775, "to": 1799, "survives": true, "gain": 2}
+  ]
+}
+```
+
+Start at `within_reach`, which is what `possible_points` would be if your records were the whole
+archive. Add the inferred links and take away the costs, and you have your points. Here that's 12,
+less 1 for the second John and 2 for the link that you drew to him. The other 2 possible points were
+in a volume that you never ordered.
+
+Each real person has their id in `/family` as `person`. Their `label` is that of their part that
+earns for links, and is left out if nobody in your tree is taken to be them.
+
+| List | Points | What's in it |
+|-|-|-|
+| `people` | −`cost` | Those whose held entries cost you points, costliest first and then by id. It's 2 for each entry that's `misplaced` under someone else's `label`, and 1 for each of their `duplicates` and each `unplaced` entry. It's 1 less if they have no label, since a first entry earns nothing |
+| `missed_links` | −2 each | Links that your records state, and that earned nothing. `record` is your earliest that states it, and then the lowest id |
+| `false_links` | −2 each | Links that aren't true, with the labels that you drew them between. `truth` is the second's real parents, or real spouses for a couple |
+| `inferred_links` | +2 each | Links that earned points, although no record of yours states them |
+| `best_volumes` | | The five volumes, at most, that were most worth ordering. `gain` is how far `within_reach` would rise with all of that one volume. Ties are in the catalog's order |
+
+Links are in order of the first's id, and then the second's. A missed link's `reason` is the first
+of these that applies:
+
+| Reason | Meaning |
+|-|-|
+| `not_in_tree` | One of the two has no label |
+| `drawn_to_duplicate` | You drew it as it should be, but to a duplicate |
+| `swapped` | You drew the husband as the wife |
+| `not_drawn` | Both are in your tree, but the link isn't |
+
+**Sharing.** Your debrief is yours alone until you `PUT /sharing`, which you may do or undo before or
+after the close. Once the study has closed, its convener can then read it with `?player=` and your
+name. It shows your labels and many of the entries that you held.
+
+The convener's `/class` lists the `players` who share, in the standings' order, with their `points`
+and `within_reach`. Its `hardest` is the ten real people, at most, whose `cost` adds up to most in
+those players' debriefs. Anyone but a convener who is still in the study gets 403 `not_convener` for
+either, and before the close the convener gets 409 `still_open`. A name that isn't sharing gets 404.
+
 ## What's proved, and what isn't
 
 Proved:
@@ -130,6 +195,7 @@ Proved of every route and job, and also checked on every change (src/state.stet)
   those are, and that such a request gets 400, are only tested.
 - Nobody can take another player out of a study, or delete one that has another player in it.
 - Players change only their own searches and trees, and after the close can only delete them.
+- Only a player can start or end their own sharing. They have to be in the study, and leaving ends it.
 - An archive and its answers are never rewritten, and last as long as their study.
 
 Each of those is about one change, so none looks again at what was saved before the rule was added.
@@ -159,6 +225,18 @@ Which roles state which relationship, that the answers say truly who each entry 
 tie, that the points don't exceed that total, and putting them into the replies and the standings
 are only tested.
 
+Proved of a debrief (src/debrief.stet and src/access.stet):
+- Its `points` and `possible_points` are the score's.
+- `within_reach`, plus the inferred links, less all the costs, is its `points`. That takes it that
+  the tree has only held entries, which is a rule above, and that no two entries have the same id,
+  which is only tested.
+- Apart from working out their points, another player's desk is read only for a convener who is
+  still in the study, after the close, while that player shares. This too trusts src/access.stet.
+
+Which people and links a debrief lists, with their labels, records, reasons and order, and its best
+volumes are only tested, against a plain model. So are, by examples, the class, finding a player by
+name, and that the convener is sent just the debrief and nothing more of the desk.
+
 All of these are about calls that don't panic, and take the store's library on trust.
 
 Only checked at run time: an archive has no record from a lost volume, a study has at most 100
@@ -167,4 +245,4 @@ players, and a member is in at most 50 studies.
 Only tested: that the invented families are plausible, which lives get a warning (for dates, against
 a model that tries every year of birth and death, in families of up to eight), which people and
 entries it names, that the real family gets no warnings and full marks, that players can't see each
-other's work, and that saved work survives crashes, disk faults and requests that race.
+other's work unless it's shared, and that saved work survives crashes, disk faults and requests that race.
