@@ -17,6 +17,8 @@
    is my score.
 10. Beyond my points, nobody else learns anything from my debrief, except the convener, after the
     close, while I share it.
+11. A merge loses none of my entries or links. What was the duplicate's is now the kept person's.
+12. A refused merge changes nothing.
 
 ## Other rules
 - An entry is one person as named in one record, so a baptism that names three people has three.
@@ -50,6 +52,10 @@
 - A person may be a spouse in several households, but a child in only one. A household's children
   are the children of both its spouses, so a stepchild goes in another.
 - Deleting a person takes them out of their households, and frees their entries.
+- A merge that would make someone their own ancestor gets 409 `own_ancestor`, because of rule 2.
+- A merge gets the first refusal that applies, of 404, 400 for the same label twice, `own_spouse`,
+  `already_a_child` and `own_ancestor`. A `duplicate` that can't be a label, such as "John", gets 400.
+- For a merge, two households with no husband and no wife have the same parents.
 - If two real people tie for a person's entries, the one whose entry is listed first is taken.
 - Of two equal parts of one real person, the one that was added to the tree first earns for links.
   A false link costs whichever part it's drawn to.
