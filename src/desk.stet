@@ -111,5 +111,6 @@ fn explain(refusal: Refusal) -> error.Error {
     :already_a_child =>
       error.conflict("Nobody can be listed as a child twice.", code: "already_a_child")
     :own_ancestor => error.conflict("Nobody can be their own ancestor.", code: "own_ancestor")
+    :own_spouse => error.conflict("Nobody can be their own spouse.", code: "own_spouse")
   }
 }

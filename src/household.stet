@@ -21,6 +21,28 @@ pub fn Household.without(self, person: Label) -> Household {
   }
 }
 
+// The duplicate's places go to the kept person, who mustn't be their spouse. But nobody is a child
+// twice, so if the kept person is one already, the duplicate just leaves the children.
+pub fn Household.merged(self, kept: Label, duplicate: Label, kept_is_child: Bool) -> Household {
+  Household {
+    husband: if @husband == duplicate { kept } else { @husband },
+    wife: if @wife == duplicate { kept } else { @wife },
+    children: if kept_is_child {
+      @children.filter(child => child != duplicate)
+    } else {
+      @children.map(child => if child == duplicate { kept } else { child })
+    },
+  }
+}
+
+pub fn Household.has_couple(self, one: Label, other: Label) -> Bool {
+  (@husband == one and @wife == other) or (@husband == other and @wife == one)
+}
+
+pub fn Household.has_same_parents(self, other: Household) -> Bool {
+  @husband == other.husband and @wife == other.wife
+}
+
 // A number for each person, which is lower for a parent than for their child. There are such
 // numbers exactly when nobody is their own ancestor.
 pub type Ranks = Map<Label, Int>

@@ -4,7 +4,12 @@ import ./household { Household, Ranks }
 import ./label { Label }
 import ./records { EntryId }
 
-pub type Refusal = entry_taken(EntryId) | unknown_person | already_a_child | own_ancestor
+pub type Refusal =
+  | entry_taken(EntryId)
+  | unknown_person
+  | already_a_child
+  | own_ancestor
+  | own_spouse
 
 // Each entry has one owner, so there's no way to write down a tree in which it has two.
 pub type Tree {
@@ -51,6 +56,33 @@ pub fn Tree.remove_person(edit self, label: Label) {
   @owners.retain((_, owner) => owner != label)
   @people.retain(person => person != label)
   for _, edit household in @households { household = household.without(label) }
+}
+
+// Gives the kept person the duplicate's entries and places, and removes the duplicate.
+pub fn Tree.merge(edit self, kept: Label, duplicate: Label) {
+  require kept != duplicate, @people.has(kept), @people.has(duplicate)
+
+  if @households.any((_, it) => it.has_couple(kept, duplicate)) { fail Refusal.own_spouse }
+  if @have_different_parents(kept, duplicate) { fail Refusal.already_a_child }
+
+  kept_is_child = @households.any((_, it) => it.children.has(kept))
+  var households = copy @households
+  for _, edit home in households { home = home.merged(kept, duplicate, kept_is_child) }
+  @ranks = household.rank(households) else fail Refusal.own_ancestor
+  @households = households
+
+  // The entries are taken out and put back, so that they come after the kept person's own.
+  moved = @owners.filter((_, owner) => owner == duplicate).keys()
+  @owners.retain((_, owner) => owner != duplicate)
+  for entry in moved { @owners[entry] = kept }
+  @people.retain(person => person != duplicate)
+}
+
+fn Tree.have_different_parents(self, one: Label, other: Label) -> Bool {
+  @households.any((_, ones) => {
+    ones.children.has(one)
+      and @households.any((_, it) => it.children.has(other) and not it.has_same_parents(ones))
+  })
 }
 
 // Adds a household, or replaces one that's there.

@@ -88,3 +88,65 @@ test "a household is refused only if it makes a loop or lists a child twice" {
 
   expect loops > 300
 }
+
+test "the kept person has their own entries and then the duplicate's, and stays in their place" {
+  var tree = Tree()
+  tree.put_person("a", [4, 1])
+  tree.put_person("b", [5])
+  tree.put_person("c", [3, 2])
+  tree.merge("c", "a")
+  expect tree.grouping().keys() == ["b", "c"] and tree.grouping().values() == [[5], [3, 2, 4, 1]]
+}
+
+fn children_after_merge(kept: Label, duplicate: Label) -> List<Label> {
+  var tree = tree_of(["a", "b", "c", "d"])
+  tree.put_household("x", Household { children: ["a", "b", "c"] })
+  tree.merge(kept, duplicate)
+  tree.households["x"].children
+}
+
+test "the kept person takes the duplicate's place as a child, unless they have one already" {
+  expect children_after_merge("c", "a") == ["b", "c"]
+  expect children_after_merge("d", "a") == ["d", "b", "c"]
+}
+
+// Mary is the child of John and Sarah, and Polly of John and this wife.
+fn mary_and_polly(wife: Label?) -> Tree {
+  var tree = tree_of(["john", "sarah", "betty", "mary", "polly"])
+  tree.put_household("first", Household { husband: "john", wife: "sarah", children: ["mary"] })
+  tree.put_household("second", Household { husband: "john", wife, children: ["polly"] })
+  tree
+}
+
+test "children of the same parents are merged, and their two households stay apart" {
+  var tree = mary_and_polly("sarah")
+  tree.merge("mary", "polly")
+  couple = Household { husband: "john", wife: "sarah" }
+  expect tree.households.values() == [Household { ..couple, children: ["mary"] }, couple]
+}
+
+test "children of different parents aren't merged, even if a parent is only left out" {
+  wives: List<Label?> = ["betty", none]
+  for wife in wives {
+    var tree = mary_and_polly(wife)
+    expect tree.merge("mary", "polly") fails :already_a_child
+    expect tree == mary_and_polly(wife)
+  }
+}
+
+test "nobody is merged with their own spouse, ancestor or descendant" {
+  var tree = tree_of(["john", "sarah", "ann", "tom"])
+  tree.put_household("x", Household { husband: "john", wife: "sarah", children: ["ann"] })
+  tree.put_household("y", Household { wife: "ann", children: ["tom"] })
+  before = copy tree
+  expect tree.merge("john", "sarah") fails :own_spouse
+  expect tree.merge("sarah", "john") fails :own_spouse
+  for descendant in ["ann", "tom"] {
+    expect tree.merge("john", descendant) fails :own_ancestor
+    expect tree.merge(descendant, "sarah") fails :own_ancestor
+  }
+
+  // This would make a loop too, but they both have parents.
+  expect tree.merge("ann", "tom") fails :already_a_child
+  expect tree == before
+}
