@@ -74,6 +74,15 @@ pub fn Desk.remove_person(edit self, label: Label) {
   @tree.remove_person(label)
 }
 
+pub fn Desk.merge(edit self, kept: Label, duplicate: Label) {
+  if not @tree.people.has(kept) or not @tree.people.has(duplicate) { fail error.not_found() }
+  if kept == duplicate {
+    fail error.bad_request("Nobody can be merged with themselves.")
+  }
+
+  @tree.merge(kept, duplicate) catch refusal { fail explain(refusal) }
+}
+
 pub fn Desk.put_household(edit self, label: Label, household: Household) {
   if @tree.households.size >= most_households and not @tree.households.has(label) {
     fail error.conflict("A tree has at most {most_households} households.", code: "tree_full")

@@ -10,6 +10,7 @@ import server/scenarios {
 import server/two_worlds
 import ./archive { AnswerKey, Archive, Volume }
 import ./family { Family, Person }
+import ./household { Household }
 import ./records { Entry, EntryId, Record, Register }
 import ./search { Query }
 import ./study { Study }
@@ -309,6 +310,69 @@ test "when two requests would close a loop between them, only one succeeds" with
     })
 
     expect statuses.sorted() == [204, 409]
+  })
+}
+
+fn merge(player: TestClient, study: Str, kept: Str, duplicate: Str) -> Reply {
+  player.post("{study}/people/{kept}/merge", json.object().put("duplicate", duplicate).finish())
+}
+
+fn add_people(player: TestClient, study: Str, labels: [Str]) {
+  for label in labels { expect put_person(player, study, label, []).status() == 204 }
+}
+
+fn draw(player: TestClient, study: Str, label: Str, household: Household) {
+  expect player.put("{study}/households/{label}", json.encode(household)).status() == 204
+}
+
+test "a refused merge says why, and changes nothing" with scenarios {
+  with_server(() => {
+    ann = sign_up("ann")
+    study = open_study(ann)
+    add_people(ann, study, ["john", "sarah"])
+    draw(ann, study, "first", Household { husband: "john", wife: "sarah" })
+    expect refusal_of(ann, study, "john", `{"duplicate":"sarah"}`) == "409 own_spouse"
+    expect refusal_of(ann, study, "sarah", `{"duplicate":"john"}`) == "409 own_spouse"
+    for body in [`{"duplicate":"john"}`, `{}`, `{"duplicate":"Sarah"}`] {
+      expect refusal_of(ann, study, "john", body) == "400 bad_request"
+    }
+
+    expect refusal_of(ann, study, "john", `{"duplicate":"nobody"}`) == "404 not_found"
+    expect refusal_of(ann, study, "nobody", `{"duplicate":"john"}`) == "404 not_found"
+    expect refusal_of(ann, study, "nobody", `{"duplicate":"nobody"}`) == "404 not_found"
+
+    add_people(ann, study, ["mary", "polly"])
+    draw(ann, study, "first", Household { husband: "john", wife: "sarah", children: ["mary"] })
+    draw(ann, study, "second", Household { husband: "john", children: ["polly"] })
+    expect refusal_of(ann, study, "mary", `{"duplicate":"polly"}`) == "409 already_a_child"
+    expect refusal_of(ann, study, "mary", `{"duplicate":"sarah"}`) == "409 own_ancestor"
+  })
+}
+
+// The status and the code of a merge that has to leave the tree as it was.
+fn refusal_of(player: TestClient, study: Str, kept: Str, body: Str) -> Text {
+  before = player.get("{study}/tree").body
+  reply = player.post("{study}/people/{kept}/merge", body)
+  expect player.get("{study}/tree").body == before
+  "{reply.status()} {reply.text_at("error")}"
+}
+
+test "a player merges only in their own tree, and only while the study is open" with scenarios {
+  with_server(() => {
+    (ann, bob, cy) = (sign_up("ann"), sign_up("bob"), sign_up("cy"))
+    study = open_study(ann)
+    expect bob.post("{study}/players", "").status() == 200
+    for player in [ann, bob] { add_people(player, study, ["john-1", "john-2"]) }
+    bobs = bob.get("{study}/tree").body
+
+    expect merge(ann, study, "john-1", "john-2").status() == 204
+    stranger = merge(cy, study, "john-1", "john-2")
+    expect stranger.status() == 403 and stranger.text_at("error") == "not_joined"
+
+    expect ann.post("{study}/close", "").status() == 200
+    late = merge(bob, study, "john-1", "john-2")
+    expect late.status() == 409 and late.text_at("error") == "closed"
+    expect bob.get("{study}/tree").body == bobs
   })
 }
 
@@ -644,6 +708,7 @@ test "nobody else can tell what Ann has done in a study that they share" with sc
       put_person(ann, study, "john", [])
     })
 
+    expect merge(bo, study, "john", "john").status() == 404
     expect bo.delete("{study}/people/john").status() == 404
   })
 }
@@ -747,6 +812,10 @@ fn add_tiny_study(convener: Str) {
   father = Person { forename: :john, surname: "Q.", born: 1680 }
   people: List<Person> = [father, Person { ..father, born: 1710, father: 0 }]
   answers = AnswerKey { family: Family { surname: "Q.", people }, subjects: [1, 0] }
+  add_convened_study(convener, shelves, answers)
+}
+
+fn add_convened_study(convener: Str, shelves: Archive, answers: AnswerKey) {
   with saved_state.Store = database.open() {
     database.change(rules.no_caller(), (state, tx) => {
       saved_state.act_as(edit tx, convener)
@@ -786,10 +855,117 @@ test "after the close, a debrief tells nothing to anyone with whom it isn't shar
       expect outsider.delete("{study}/{path}").status() == 404
     }
 
+    expect merge(outsider, study, "john", "john").status() == 404
     expect outsider.put("{study}/households/john", `{"husband":"john"}`).status() == 409
     if not is_shared { expect bo.delete("{study}/sharing").status() == 204 }
     expect ann.post("{study}/close", "").status() == 200
     worlds.also_get(["{study}/debrief?player=bo"])
+  })
+}
+
+// This is like `tiny_main`, but its archive has the baptisms of two sisters.
+fn sisters_main() -> u8 {
+  [convener] = Env.args() else return main()
+  add_sisters_study(convener.text()) catch _ { return 1 }
+  0
+}
+
+// John and Sarah had Ann in 1800 (entries 0 to 2) and Mary in 1802 (entries 3 to 5).
+fn add_sisters_study(convener: Str) {
+  volume = Volume { ..rigged_volume(:baptisms), from: 1800, to: 1824 }
+  records: List<Record> = [sisters_baptism(0, "Ann", 1800), sisters_baptism(1, "Mary", 1802)]
+
+  john = Person { forename: :john, surname: "Q.", born: 1770, spouses: [1] }
+  sarah = Person { forename: :sarah, surname: "R.", born: 1775, spouses: [0] }
+  ann = Person { forename: :ann, surname: "Q.", born: 1800, father: 0, mother: 1 }
+  people: List<Person> = [john, sarah, ann, Person { ..ann, forename: :mary, born: 1802 }]
+  answers = AnswerKey { family: Family { surname: "Q.", people }, subjects: [2, 0, 1, 3, 0, 1] }
+  add_convened_study(convener, Archive { surname: "Q.", volumes: [volume], records }, answers)
+}
+
+fn sisters_baptism(id: Int, forename: Str, year: Int) -> Record {
+  infant = Entry { id: 3 * id, role: :infant, forename, surname: "Q.", sex: :female }
+  father = Entry { ..infant, id: infant.id + 1, role: :father, forename: "John", sex: :male }
+  mother = Entry { ..infant, id: infant.id + 2, role: :mother, forename: "Sarah" }
+  Record { id, register: :baptisms, parish: :aldwick, year, entries: [infant, father, mother] }
+}
+
+// Returns that study's path and its convener, who holds both baptisms.
+fn hold_sisters() -> (Text, TestClient) {
+  joined = anonymous().post("/join", "name=di&password=di+password", :form)
+  kill()
+  expect scenarios.run_command(joined.text_at("id")).exit_code == 0
+  start([])
+
+  (study, di) = ("/studies/rigged", as_user("di").with_login(joined))
+  expect di.post("{study}/players", "").status() == 200
+  expect search_volume(di, study, 0).int_at("records.size") == 2
+  (study, di)
+}
+
+fn draw_two_johns(player: TestClient, study: Str) {
+  people: List<(Text, List<EntryId>)> = [
+    ("john-1", [1]),
+    ("sarah", [2, 5]),
+    ("john-2", [4]),
+    ("ann", [0]),
+    ("mary", [3]),
+  ]
+  for (label, entries) in people {
+    expect put_person(player, study, label, entries).status() == 204
+  }
+
+  draw(player, study, "first", Household { husband: "john-1", wife: "sarah", children: ["ann"] })
+  draw(player, study, "second", Household { husband: "john-2", wife: "sarah", children: ["mary"] })
+}
+
+test "merging two Johns outlasts a restart, and takes the score from 9 to 12" with scenarios {
+  scenarios.run(sisters_main, () => {
+    (study, di) = hold_sisters()
+    bo = sign_up("bo")  // He draws the same tree, and doesn't merge.
+    expect bo.post("{study}/players", "").status() == 200
+    expect search_volume(bo, study, 0).status() == 200
+    for player in [di, bo] { draw_two_johns(player, study) }
+    expect merge(di, study, "john-1", "john-2").status() == 204
+
+    kill()
+    start([])
+    merged = di.get("{study}/tree")
+    expect merged.json_at("people") == `{"john-1":[1,4],"sarah":[2,5],"ann":[0],"mary":[3]}`
+    expect merged.json_at("households")
+      == `{"first":{"husband":"john-1","wife":"sarah","children":["ann"]},`
+        + `"second":{"husband":"john-1","wife":"sarah","children":["mary"]}}`
+
+    expect di.post("{study}/close", "").status() == 200
+    expect [bo, di].map(player => player.get("{study}/score").int_at("points")) == [9, 12]
+  })
+}
+
+test "a merge into the later John keeps his place, and frees the other's label" with scenarios {
+  scenarios.run(sisters_main, () => {
+    (study, di) = hold_sisters()
+    draw_two_johns(di, study)
+    expect merge(di, study, "john-2", "john-1").status() == 204
+    expect di.get("{study}/tree").json_at("people")
+      == `{"sarah":[2,5],"john-2":[4,1],"ann":[0],"mary":[3]}`
+    expect merge(di, study, "john-2", "john-1").status() == 404
+
+    add_people(di, study, ["john-1"])
+    redrawn = di.get("{study}/tree")
+    expect redrawn.json_at("people.john-1") == "[]"
+    expect not redrawn.json_at("households").contains("john-1")
+  })
+}
+
+test "a warning doesn't stop a merge" with scenarios {
+  scenarios.run(sisters_main, () => {
+    (study, di) = hold_sisters()
+    expect put_person(di, study, "ann-1", [0]).status() == 204
+    expect put_person(di, study, "ann-2", [3]).status() == 204
+    expect merge(di, study, "ann-1", "ann-2").status() == 204
+    warned = di.get("{study}/warnings")
+    expect warned.text_at("warnings.0.kind") == "two_baptisms"
+    expect warned.json_at("warnings.0.people") == `["ann-1"]`
   })
 }
 
@@ -820,6 +996,9 @@ fn set_up_customer(name: Str) -> Customer {
     _ = owner.put(path, if path.contains("people") { `{"entries":[]}` } else { "\{}" })
     _ = owner.delete(path)
   }
+
+  _ = put_person(owner, open, "twin", [])
+  _ = merge(owner, open, "elder", "twin")
 
   _ = owner.post("{closed}/close", "")
   _ = owner.put("{closed}/sharing", "")

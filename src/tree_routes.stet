@@ -15,6 +15,7 @@ pub fn add_routes(edit router: http.Router<Text>) {
   router.read("GET /studies/:id/warnings", list_warnings)
   router.write("PUT /studies/:id/people/:label", put_person)
   router.write("DELETE /studies/:id/people/:label", remove_person)
+  router.write("POST /studies/:id/people/:label/merge", merge_people)
   router.write("PUT /studies/:id/households/:label", put_household)
   router.write("DELETE /studies/:id/households/:label", remove_household)
 }
@@ -54,6 +55,21 @@ fn put_person(
 fn remove_person(caller: SignedIn<Text>, request: Request, id: Str, label: Label) -> Response {
   database.write(request, caller, (state, tx) => {
     access.edit_desk(edit state, tx, id, desk => desk.remove_person(label))
+    http.empty(204)
+  })
+}
+
+data MergeBody is Json { duplicate: Label }
+
+fn merge_people(
+  caller: SignedIn<Text>,
+  request: Request,
+  id: Str,
+  label: Label,
+  body: MergeBody,
+) -> Response {
+  database.write(request, caller, (state, tx) => {
+    access.edit_desk(edit state, tx, id, desk => desk.merge(label, body.duplicate))
     http.empty(204)
   })
 }
