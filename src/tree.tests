@@ -1,3 +1,4 @@
+import json
 import random
 
 test "an entry has to be freed before someone else can have it" {
@@ -149,4 +150,85 @@ test "nobody is merged with their own spouse, ancestor or descendant" {
   // This would make a loop too, but they both have parents.
   expect tree.merge("ann", "tom") fails :already_a_child
   expect tree == before
+}
+
+// Six people who share ten entries, in whichever of five random households can be drawn.
+fn random_tree(edit rng: random.Rng, people: [Label]) -> Tree {
+  var tree = tree_of(people)
+  for entry in rng.sample(List.filled_by(10, at => at), 10) {
+    owner = people[rng.below(people.size)]
+    tree.put_person(owner, tree.grouping()[owner] + [entry])
+  }
+
+  for at in 0..5 {
+    couple = rng.sample(people[..4], 2)
+    wanted = Household {
+      husband: if rng.chance(0.6) { couple[0] } else { none },
+      wife: if rng.chance(0.6) { couple[1] } else { none },
+      children: rng.sample(people, rng.below(3)),
+    }
+
+    tree.put_household("h{at}", wanted) catch :already_a_child | :own_ancestor {}
+  }
+
+  tree
+}
+
+// A plain model, which drops the duplicate if they're both children, and then renames them.
+fn plain_merge(homes: [Household], kept: Label, duplicate: Label) -> List<Household> {
+  if homes.any(home => [home.husband, home.wife].all(it => it == kept or it == duplicate)) {
+    fail Refusal.own_spouse
+  }
+
+  var left = copy homes
+  if homes.find_where(it => it.children.has(kept)) is some(ours)
+      and homes.find_where(it => it.children.has(duplicate)) is some(theirs) {
+    if (homes[ours].husband, homes[ours].wife) != (homes[theirs].husband, homes[theirs].wife) {
+      fail Refusal.already_a_child
+    }
+
+    left[theirs].children.retain(child => child != duplicate)
+  }
+
+  text = json.encode(left).replace(json.quote(duplicate), json.quote(kept))
+  renamed = json.try_decode<List<Household>>(text) else panic("they aren't each other's spouse")
+  if descends_from(renamed, kept, kept, homes.size) { fail Refusal.own_ancestor }
+  renamed
+}
+
+test "every merge in a small tree agrees with a plain model" {
+  people: List<Label> = ["a", "b", "c", "d", "e", "f"]
+  var rng = random.new(1), outcomes = Map<Refusal?, Int>()
+  for _ in 0..200 {
+    tree = random_tree(edit rng, people)
+    for kept in people {
+      for duplicate in people {
+        if kept != duplicate {
+          outcomes.increment(expect_plain_merge(tree, kept, duplicate))
+        }
+      }
+    }
+  }
+
+  expect outcomes.size == 4 and outcomes.all((_, times) => times > 300)
+}
+
+// Returns the refusal, if there is one.
+fn expect_plain_merge(before: Tree, kept: Label, duplicate: Label) -> Refusal? {
+  var tree = copy before, grouping = before.grouping()
+  homes = plain_merge(before.households.values(), kept, duplicate) catch refusal {
+    tree.merge(kept, duplicate) catch given {
+      expect given == refusal and tree == before
+      return refusal
+    }
+
+    panic("the model refuses this merge")
+  }
+
+  grouping[kept] += before.grouping()[duplicate]
+  grouping.retain((label, _) => label != duplicate)
+  tree.merge(kept, duplicate)
+  expect tree.grouping().entry_list() == grouping.entry_list()
+  expect tree.households.keys() == before.households.keys() and tree.households.values() == homes
+  none
 }
