@@ -376,6 +376,37 @@ test "a player merges only in their own tree, and only while the study is open" 
   })
 }
 
+test "when two people are merged into each other at once, one is left with all that they had"
+    with scenarios {
+  scenarios.run(sisters_main, () => {
+    (study, di) = hold_sisters()
+    draw_two_johns(di, study)
+    johns = ["john-1", "john-2"]
+    statuses = simulate(only: [], () => {
+      tasks.map_index(2, i => merge(di, study, johns[i], johns[1 - i]).status())
+    })
+
+    expect statuses.sorted() == [204, 404]
+    (kept, entries) = if statuses[0] == 204 { ("john-1", "[1,4]") } else { ("john-2", "[4,1]") }
+    merged = di.get("{study}/tree")
+    expect merged.json_at("people.{kept}") == entries
+    expect ["first", "second"].all(it => merged.text_at("households.{it}.husband") == kept)
+  })
+}
+
+test "a merge is saved whole or not at all, whatever fails" with scenarios {
+  scenarios.run(sisters_main, () => {
+    (study, di) = hold_sisters()
+    draw_two_johns(di, study)
+    before = di.get("{study}/tree").body
+    merged = before.replace(`"john-2":[4],`, "").replace("[1]", "[1,4]").replace("john-2", "john-1")
+    reply = simulate(() => merge(di, study, "john-1", "john-2"))
+
+    after = di.get("{study}/tree").body
+    expect after == merged or (after == before and reply.end is not :status(204))
+  })
+}
+
 test "an impossible life is saved with a warning, which goes once it's mended" with scenarios {
   with_server(() => {
     ann = sign_up("ann")

@@ -102,6 +102,17 @@ try:
     loop = {"husband": label(1998), "children": [label(0)]}
     assert call(ann, "PUT", f"{study}/households/{label(999)}", loop, 409)["error"] == "own_ancestor"
 
+    # The ends of that line can't be merged, but a man in it and a stranger can.
+    ends = {"duplicate": label(2000)}
+    assert call(ann, "POST", f"{study}/people/{label(0)}/merge", ends, 409)["error"] == "own_ancestor"
+    call(ann, "POST", f"{study}/people/{label(2999)}/merge", {"duplicate": label(2)}, 204)
+    merged = call(ann, "GET", f"{study}/tree")
+    assert merged["people"][label(2999)] == entries[2:3]
+    assert merged["households"][label(0)]["children"] == [label(2999)]
+    assert merged["households"][label(1)]["husband"] == label(2999)
+    assert slowest["POST studies/people"] < 1
+    call(ann, "PUT", f"{study}/people/{label(2)}", {"entries": []}, 204)
+
     if "--clashes" in sys.argv:
         draw_clashes(others[0])
 
