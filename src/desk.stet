@@ -75,6 +75,8 @@ pub fn Desk.remove_person(edit self, label: Label) {
 }
 
 pub fn Desk.merge(edit self, kept: Label, duplicate: Label) {
+  claim if fails { identical(self, old self) }
+
   if not @tree.people.has(kept) or not @tree.people.has(duplicate) { fail error.not_found() }
   if kept == duplicate {
     fail error.bad_request("Nobody can be merged with themselves.")

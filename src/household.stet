@@ -24,6 +24,8 @@ pub fn Household.without(self, person: Label) -> Household {
 // The duplicate's places go to the kept person, who mustn't be their spouse. But nobody is a child
 // twice, so if the kept person is one already, the duplicate just leaves the children.
 pub fn Household.merged(self, kept: Label, duplicate: Label, kept_is_child: Bool) -> Household {
+  claim is_merged(self, result, kept, duplicate, kept_is_child)
+
   Household {
     husband: if @husband == duplicate { kept } else { @husband },
     wife: if @wife == duplicate { kept } else { @wife },
@@ -33,6 +35,23 @@ pub fn Household.merged(self, kept: Label, duplicate: Label, kept_is_child: Bool
       @children.map(child => if child == duplicate { kept } else { child })
     },
   }
+}
+
+// Who is in a household after a merge. It doesn't say what order the children are in.
+pub spec fn is_merged(
+  was: Household,
+  now: Household,
+  kept: Label,
+  duplicate: Label,
+  kept_is_child: Bool,
+) -> Bool {
+  (if was.husband == duplicate { now.husband == kept } else { now.husband == was.husband })
+    and (if was.wife == duplicate { now.wife == kept } else { now.wife == was.wife })
+    and every child: Label {
+      now.children.has(child)
+        == ((child != duplicate and was.children.has(child))
+          or (child == kept and not kept_is_child and was.children.has(duplicate)))
+    }
 }
 
 pub fn Household.has_couple(self, one: Label, other: Label) -> Bool {

@@ -1,6 +1,6 @@
 // A player's tree: the people and households into which they've grouped their entries.
 import server/store
-import ./household { Household, Ranks }
+import ./household { Household, Ranks, is_merged }
 import ./label { Label }
 import ./records { EntryId }
 
@@ -61,21 +61,97 @@ pub fn Tree.remove_person(edit self, label: Label) {
 // Gives the kept person the duplicate's entries and places, and removes the duplicate.
 pub fn Tree.merge(edit self, kept: Label, duplicate: Label) {
   require kept != duplicate, @people.has(kept), @people.has(duplicate)
+  claim if fails { identical(self, old self) }
+  claim if succeeds {
+    @people.keys() == (old @people).keys().filter(it => it != duplicate)
+  }
+
+  // No entry or link is lost, and what was the duplicate's is the kept person's.
+  claim if succeeds {
+    every entry, owner in old @owners { @owners.get(entry) == heir(owner, kept, duplicate) }
+  }
+
+  claim if succeeds {
+    every parent: Label, child: Label {
+      if (old self).is_parent(parent, child) {
+        @is_parent(heir(parent, kept, duplicate), heir(child, kept, duplicate))
+      }
+    }
+  }
+
+  claim if succeeds {
+    every husband: Label, wife: Label {
+      if (old self).is_husband(husband, wife) {
+        @is_husband(heir(husband, kept, duplicate), heir(wife, kept, duplicate))
+      }
+    }
+  }
+
+  // Nothing is added, and no household goes or keeps the duplicate.
+  claim every entry, _ in @owners { (old @owners).has(entry) }
+  claim every label: Label { @households.has(label) == (old @households).has(label) }
+  claim if succeeds {
+    every label, was in old @households {
+      @households.get(label) is some(now)
+        and is_merged(was, now, kept, duplicate, (old self).is_child(kept))
+    }
+  }
+
+  // That `own_ancestor` is given only for a real loop is left to the tests.
+  claim if (old self).is_husband(kept, duplicate) or (old self).is_husband(duplicate, kept) {
+    fails :own_spouse
+  } else if (old self).are_children_of_different_couples(kept, duplicate) {
+    fails :already_a_child
+  } else {
+    succeeds or fails :own_ancestor
+  }
 
   if @households.any((_, it) => it.has_couple(kept, duplicate)) { fail Refusal.own_spouse }
   if @have_different_parents(kept, duplicate) { fail Refusal.already_a_child }
 
+  households = @merged_households(kept, duplicate)
+  @ranks = household.rank(households) else fail Refusal.own_ancestor
+  @households = households
+  hand_over(edit @owners, kept, duplicate)
+  @people.retain(person => person != duplicate)
+}
+
+// Who a person is after a merge.
+spec fn heir(person: Label, kept: Label, duplicate: Label) -> Label {
+  if person == duplicate { kept } else { person }
+}
+
+fn Tree.merged_households(self, kept: Label, duplicate: Label) -> Map<Label, Household> {
+  claim every label: Label { result.has(label) == @households.has(label) }
+  claim every label, was in @households {
+    result.get(label) is some(now) and is_merged(was, now, kept, duplicate, @is_child(kept))
+  }
+
   kept_is_child = @households.any((_, it) => it.children.has(kept))
   var households = copy @households
   for _, edit home in households { home = home.merged(kept, duplicate, kept_is_child) }
-  @ranks = household.rank(households) else fail Refusal.own_ancestor
-  @households = households
+  households
+}
 
-  // The entries are taken out and put back, so that they come after the kept person's own.
-  moved = @owners.filter((_, owner) => owner == duplicate).keys()
-  @owners.retain((_, owner) => owner != duplicate)
-  for entry in moved { @owners[entry] = kept }
-  @people.retain(person => person != duplicate)
+// The entries are taken out and put back, so that they come after the kept person's own.
+fn hand_over(edit owners: Map<EntryId, Label>, kept: Label, duplicate: Label) {
+  claim every entry: EntryId { owners.has(entry) == (old owners).has(entry) }
+  claim every entry, owner in old owners { owners.get(entry) == heir(owner, kept, duplicate) }
+
+  moved = owners.filter((_, owner) => owner == duplicate)
+  owners.retain((_, owner) => owner != duplicate)
+  spec others = owners
+  for entry, _ in moved {
+    invariant every id: EntryId {
+      if moved.has(id) and not _rest.has(id) {
+        owners.get(id) == kept
+      } else {
+        owners.get(id) == others.get(id)
+      }
+    }
+
+    owners[entry] = kept
+  }
 }
 
 fn Tree.have_different_parents(self, one: Label, other: Label) -> Bool {
@@ -148,6 +224,24 @@ pub proof fn no_entry_has_two_people(tree: Tree, one: Label, other: Label, entry
 pub spec fn Tree.is_parent(self, parent: Label, child: Label) -> Bool {
   any _, household in @households {
     (household.husband == parent or household.wife == parent) and household.children.has(child)
+  }
+}
+
+spec fn Tree.is_child(self, person: Label) -> Bool {
+  any _, household in @households { household.children.has(person) }
+}
+
+spec fn Tree.is_husband(self, husband: Label, wife: Label) -> Bool {
+  any _, household in @households { household.husband == husband and household.wife == wife }
+}
+
+spec fn Tree.are_children_of_different_couples(self, one: Label, other: Label) -> Bool {
+  any _, ones in @households {
+    any _, others in @households {
+      ones.children.has(one)
+        and others.children.has(other)
+        and (ones.husband != others.husband or ones.wife != others.wife)
+    }
   }
 }
 
