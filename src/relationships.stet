@@ -70,6 +70,7 @@ pub fn attested(records: [Record], subjects: [PersonId]) -> List<Attested> {
 
   var found = List<Attested>(), seen = Set<Relationship>()
   for done, record in records {
+    // Each relationship that has been seen is listed once.
     invariant lists_once(found, seen)
 
     // What has been seen is just what the records so far state.
