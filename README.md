@@ -63,6 +63,7 @@ The rest are under `/studies/:id`.
 | `POST /searches` | Orders a search, and returns the records that it finds |
 | `GET /searches`, `GET /records` | Your searches and how many are left today, and the records that you hold |
 | `PUT` or `DELETE /people/:label` | A person in your tree, with their `entries` |
+| `POST /people/:label/merge` | Merges the person whose label is `duplicate` into this one |
 | `PUT` or `DELETE /households/:label` | A `husband`, a `wife` and their `children`, by label. Each may be left out |
 | `GET /tree`, `GET /warnings` | Your tree, and what's impossible in it |
 | `POST /close` | Closes the study early, if you opened it |
@@ -108,6 +109,30 @@ years are, it gives the gap instead, and names no entries.
 
 A true link with no surviving record neither earns nor costs. If you split one real person into
 several, only the part with the most of their entries earns points for links.
+
+## Merging two people
+
+Say that `john-1` and `john-2` turn out to be one man. While the study is open, merge the duplicate
+into the one whom you want to keep:
+
+```sh
+api $study/people/john-1/merge --json '{"duplicate": "john-2"}'
+```
+
+That gives 204. `john-1` keeps his place among your people, and has his own entries and then those
+of `john-2`, whose label is free again. He also takes the duplicate's place in each household, as a
+spouse or a child. If both were children of the same parents, he stays where he is, and the duplicate
+is dropped. Households are never combined or deleted, and warnings don't stop a merge.
+
+A refused merge changes nothing.
+
+| Refusal | When |
+|-|-|
+| 404 | Either label isn't in your tree |
+| 400 | It's the same label twice |
+| 409 `own_spouse` | They're husband and wife |
+| 409 `already_a_child` | They're children of different parents, so take one out of their household first. A parent who is left out matches only one who is left out |
+| 409 `own_ancestor` | One is descended from the other |
 
 ## Reading a debrief
 
@@ -176,7 +201,13 @@ Proved:
 - No entry is listed under two people in a tree, and giving one person entries never takes any from
   another.
 - Nobody in a tree is their own ancestor, through any number of generations. That's checked on every
-  call that saves a household. That only real loops are refused is tested against a plain model.
+  call that saves a household or merges two people. That only real loops are refused is tested
+  against a plain model.
+- A merge loses none of a tree's entries or links, and adds none. What was the duplicate's is the
+  kept person's, the duplicate is gone, and the other people stay in their order. A refused merge
+  changes nothing. Spouses are refused, and so are children of different parents, and otherwise only
+  the check for loops refuses two people in a tree. The order of the entries and children after a
+  merge, and that a request merges the two whom it names, are only tested.
 - Rounding keeps an age within a set margin. That the warnings allow for it is only tested.
 - A search is refused only if it's new, and either the day's allowance is spent, or its volumes are
   lost and it would have found nothing. A person is refused only for an entry that isn't held or is
