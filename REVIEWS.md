@@ -47,3 +47,49 @@ since answered all six, and NOTES.md has the rules.
 - A desk with 1,794 searches, 3,000 people and 1,000 households, in a study of 100 players. Each
   reply that was timed took under 15 ms, and a restart took under 0.1 s.
 - Reordering a person's entries and then killing the server, since their order settles ties.
+
+## 2027-01-09: second review, after family dates, debriefs and merging
+
+**No bug found.**
+
+### For the owner to decide
+Each was seen on the built server. The spec doesn't settle them, so none is counted as a bug.
+1. **Should a record's own ages bind the relatives whom it names?** A man who was baptized in 1700
+   can be given the father's entry at the burial of a baby, aged 0, in 1825, and gets no warning. He
+   gets `parent_too_old` only once the baby is in his household. NOTES.md means this ("Only
+   households relate people's dates"), but a player who groups entries first may trust that silence.
+2. **Should one person be warned for being both a husband and a wife?** With no entries, `pat` can
+   be the father in one household and the mother in another, and the reply is `{"warnings":[]}`.
+3. **Should a debrief say whose it is?** A convener who sends `?name=bob` for `?player=bob` gets 200
+   and their own debrief, with nothing in it to show the mistake.
+4. **Should an invisible title be refused?** One that's only a zero-width space (U+200B) gets 201,
+   since Unicode calls that neither white space nor a control character.
+
+### Gaps in the claims
+Five slips were planted together in a copy, and all 126 claims were still proved. None is in the
+program, and README.md now says that each of these is only tested.
+- The convener is given the desk of a player who isn't sharing, when they ask for one who is.
+- A debrief has empty lists, and a `within_reach` that's just its `points`.
+- A search saves other records than those that match it.
+- A merge is refused in any tree of more than five people.
+- The margin on an age is 50 years.
+
+Three slips in the test of whether a study is open were each caught by the proofs.
+
+### Tried, with nothing found
+- 36,000 random edits in 300 studies, with 118 kills and restarts, against a model written for this
+  review. After each edit it checked the refusal, the tree and its order, that dates were warned of
+  exactly when they couldn't fit, and that each such warning's people and entries were enough to
+  show it. About 7,100 were merges. At each close it checked the points, `within_reach` and the best
+  volumes.
+- Odd and malformed bodies, labels, titles and `?player=` values, names such as `a+b`, `null` and
+  `李`, a merge repeated with its idempotency key after a restart, and README.md's short game.
+- 32 callers at once, racing for a day's searches, and merging among 60 people while the study closed
+  or the server was killed. No entry or acknowledged merge was lost.
+- Deleting an account that was sharing, killing the server, and taking the same name again.
+- Data saved by the version of the first review, with a blank title. It opened, and was played to the
+  close.
+- A journal that was cut short, altered, emptied or removed, and a second server on a link to the
+  same folder. Each time the server refused to start, and said why.
+- slow/clashes.sh, and a tree of 2,977 people and 1,000 households in which each new ancestor moves
+  everyone's years. The slowest reply took 165 ms.
