@@ -197,83 +197,86 @@ either, and before the close the convener gets 409 `still_open`. A name that isn
 
 ## What's proved, and what isn't
 
-Proved:
-- No entry is listed under two people in a tree, and giving one person entries never takes any from
-  another.
-- Nobody in a tree is their own ancestor, through any number of generations. That's checked on every
-  call that saves a household or merges two people. That only real loops are refused is tested
-  against a plain model.
-- A merge loses none of a tree's entries or links, and adds none. What was the duplicate's is the
-  kept person's, the duplicate is gone, and the other people stay in their order. A refused merge
-  changes nothing. Spouses are refused, and so are children of different parents, and otherwise only
-  the check for loops refuses two people in a tree. The order of the entries and children after a
-  merge, and that a request merges the two whom it names, are only tested.
-- Rounding keeps an age within a set margin. That the warnings allow for it is only tested.
-- A search is refused only if it's new, and either the day's allowance is spent, or its volumes are
-  lost and it would have found nothing. A person is refused only for an entry that isn't held or is
-  someone else's, or for a full tree. Those two are proved of a *desk*, which is one player's searches
-  and tree. That a valid request gets to the desk is only tested.
+The proofs are about calls that don't panic, and take the store's library on trust. That a valid
+request gets to the proved code as it was sent, and that the answer gets into the reply, is only
+tested.
 
-Proved of every route and job, and also checked on every change (src/state.stet):
-- A player never gets more searches on one UTC day than the study allows. Their notebook has the
-  study's allowance, each search is dated by the day on which it's saved, and none is ever lost or
-  altered. A desk can't be deleted before the close, except with its account.
+Proved of your searches and your tree:
+- A search is refused only if it's new, and either the day's allowance is spent, or its volumes are
+  lost and it would have found nothing.
+- Saving a person is refused only for an entry that you don't hold or have given to someone else, or
+  for a full tree.
+- No entry is listed under two people, and giving one person entries never takes any from another.
+- Nobody is their own ancestor, through any number of generations. That's checked on every call that
+  saves a household or merges two people. That only real loops are refused is only tested.
+- A merge loses no entry or link, and adds none. What was the duplicate's is the kept person's, the
+  duplicate is gone, and the other people stay in their order. The order of their entries and
+  children is only tested.
+- Spouses can't be merged, and nor can children of different parents. A refused merge changes
+  nothing. That an allowed merge goes through is only tested.
+
+Proved of every change that's saved, and also checked as it's made (src/state.stet):
+- A player never gets more searches on one UTC day than the study allows, and no search is lost or
+  altered. Before the close, their searches and tree can only be deleted with their account.
 - A tree takes only entries from records that its player's searches found, and a search is saved
-  with just the records that match it. Which records match is only tested.
+  with just what it found. That it finds the right records, and all of them, is only tested.
+- Players change only their own searches and trees, and after the close can only delete them.
 - A study keeps its convener and allowance, its deadline is never put off, only its convener ends
   it early, and it never reopens.
-- No study is given a title that's only white space or has a control character. Which characters
-  those are, and that such a request gets 400, are only tested.
 - Nobody can take another player out of a study, or delete one that has another player in it.
-- Players change only their own searches and trees, and after the close can only delete them.
-- Only a player can start or end their own sharing. They have to be in the study, and leaving ends it.
+- Nobody else can start or end a player's sharing. They have to be in the study, and leaving
+  ends it.
 - An archive and its answers are never rewritten, and last as long as their study.
+- No study is given a title that's only white space or has a control character. Which characters
+  those are is only tested.
 
-Each of those is about one change, so none looks again at what was saved before the rule was added.
+What was saved before one of those rules was added may still break it, as an old title may.
 
-Proved of what a player can learn (src/secrecy.stet):
-- The real family and the whole archive can't be read from the store until the study has closed.
-- Until then, a route can only get the catalog, the held records or the warnings, save a person, or
-  order a search. Each gives the same answer or refusal, whatever the real family is, and whatever
-  records the player hasn't ordered. A search that's accepted depends only on those that match it.
+Proved of what a player can learn (src/secrecy.stet and src/access.stet):
+- The real family and the whole archive can't be read until the study has closed.
+- Until then, your catalog, records and warnings, and whether a search or a person is refused, don't
+  depend on the real family, or on records that you haven't ordered. A search that's accepted tells
+  you only of the records that match it.
+- Only a convener who is still in the study can get another player's debrief, after the close, and
+  only by asking for someone who is sharing. That they're sent that player's debrief, and nothing
+  else of anyone's work, is only tested.
 
-Both trust src/state.stet and src/access.stet, where a new function could hand out the secrets
-without failing a proof. The HTTP reply, and the request that invents the archive, are only tested.
-Neither covers timing or panics, or what the held records imply: their ids give away roughly how
-large the archive is.
+Those three trust src/state.stet and src/access.stet, where a mistake could hand out the answers or
+a player's work without failing a proof. They don't cover the request that invents the archive,
+which is only tested, or how long a reply takes, or what your own records imply: their ids give away
+roughly how large the archive is.
 
 Proved of a score (src/scoring.stet):
-- It demands each relationship that a surviving record states, once, and no other. One is found
-  exactly if the tree draws it, and not by way of a duplicate.
+- It demands each relationship that a surviving record states, once, and no other. You earn for one
+  exactly if your tree draws it, and not by way of a duplicate.
 - Each false link is listed as wrong, once, and no true one is. A link to someone with no entries
   doesn't count as false, and nor does a true couple with the husband and wife swapped.
 - Each person is taken to be whoever most of their entries are about, and their other entries are
-  misplaced. Exactly one part of each real person earns for links, and no other part is larger.
-- The points add up as in the table above, and everyone is marked out of the same total.
+  misplaced. If you split a real person, exactly one part earns for links, and no other is larger.
+- The points add up as in the table under "Scoring", and everyone is marked out of the same total.
 - Drawing or leaving out a true link that has no surviving record never changes the points.
 
-Which roles state which relationship, that the answers say truly who each entry is about, who wins a
-tie, that the points don't exceed that total, and putting them into the replies and the standings
-are only tested.
+These are only tested: which relationships each kind of record states, that the answers say truly
+who each entry is about, how ties are settled, that the points don't exceed the total, and the
+standings.
 
-Proved of a debrief (src/debrief.stet and src/access.stet):
+Proved of a debrief (src/debrief.stet):
 - Its `points` and `possible_points` are the score's.
-- `within_reach`, plus the inferred links, less all the costs, is its `points`. That takes it that
-  the tree has only held entries, which is a rule above, and that no two entries have the same id,
-  which is only tested.
-- Apart from working out their points, another player's desk is read only for a convener who is
-  still in the study, after the close, while that player shares. This too trusts src/access.stet.
+- `within_reach`, plus the inferred links, less all the costs, is its `points`. That relies on no
+  two entries having the same id, which is only tested.
 
-Which people and links a debrief lists, with their labels, records, reasons and order, and its best
-volumes are only tested, against a plain model. So are, by examples, the class, finding a player by
-name, and that the convener is sent just the debrief and nothing more of the desk.
+So the sum is proved, but not its parts. `within_reach` itself, the people and links that are
+listed, their costs and other details, and the best volumes are only tested, against a plain model.
+The class is only tested, by examples.
 
-All of these are about calls that don't panic, and take the store's library on trust.
+Proved of the records: rounding never moves an age by more than a fixed margin. That the margin is
+five years for an adult and one for a child, and that the warnings allow for it, are only tested.
 
 Only checked at run time: an archive has no record from a lost volume, a study has at most 100
 players, and a member is in at most 50 studies.
 
-Only tested: that the invented families are plausible, which lives get a warning (for dates, against
-a model that tries every year of birth and death, in families of up to eight), which people and
-entries it names, that the real family gets no warnings and full marks, that players can't see each
-other's work unless it's shared, and that saved work survives crashes, disk faults and requests that race.
+Also only tested:
+- Which lives get a warning, and which people and entries it names. For dates, that's against a
+  model that tries every year of birth and death, in families of up to eight.
+- That the invented families are plausible, and that the real one gets no warnings and full marks.
+- That saved work survives crashes, disk faults and requests that race.
