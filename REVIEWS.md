@@ -93,3 +93,59 @@ Three slips in the test of whether a study is open were each caught by the proof
   same folder. Each time the server refused to start, and said why.
 - slow/clashes.sh, and a tree of 2,977 people and 1,000 households in which each new ancestor moves
   everyone's years. The slowest reply took 165 ms.
+
+## 2027-01-09: third review, of what the second didn't try
+
+### Bug
+**A warning blames the records for links that no years could fit.** It's a small one: the player is
+warned, and each sentence is true, but they're pointed at the wrong thing.
+
+- **Input.** `mary` has just the infant's entry of a girl's baptism in 1754, and `d` that of a baptism
+  in 1799. `a`, `b` and `c` have no entries. Any two baptisms 45 years apart will do. Save these
+  households, in any order, and `GET /warnings`. They marry Mary to her great-grandson, as a player
+  might who took two Marys for one.
+
+  | Label | Household |
+  |-|-|
+  | `h1` | `{"wife": "mary", "children": ["a"]}` |
+  | `h2` | `{"husband": "a", "children": ["b"]}` |
+  | `h3` | `{"husband": "b", "children": ["c"]}` |
+  | `h4` | `{"husband": "c", "wife": "mary", "children": ["d"]}` |
+
+- **The right answer.** One `dates_cannot_fit` with `"entries": []`, whose message gives the gap. Four
+  generations take at least 56 years, and a mother is at most 50. README.md says, "If the links can't
+  fit whatever the years are, it gives the gap instead, and names no entries." The program does say
+  that of these same five people while `d` has no entry.
+- **What it did.** It named both baptisms in `entries`, and said "mary was born in 1754 or later; …
+  so d was born in 1810 or later; yet d was born by 1799." It never mentions a mother's limit of 50.
+  So the player looks for a later baptism for `d`, though none can help. Each that was tried, from 30
+  to 98 years after Mary's, got either this warning or `parent_too_old`, again with both baptisms.
+
+### For the owner to decide
+Each was seen on the built server, and none is counted as a bug.
+1. **Should `Retry-After` point to midnight?** A search past the allowance at 05:38 UTC gets 429 with
+   `retry-after: 1`. Its message is right, but a client that obeys the header would ask every second
+   for 18 hours.
+2. **Should README.md say that `DELETE /me` needs the password?** Once a login is ten minutes old, it
+   has to be sent as `{"password": "…"}`. Without it, the reply is 403, "the password is wrong".
+   Nor does README.md say that a token lasts 30 days, which is less than the longest study.
+3. **Should the same warning be listed twice?** A woman who is the husband in two households gets two
+   identical `wrong_sex` warnings.
+4. **Is someone of 17 a child?** README.md says that a child's age is at most one year out, and not
+   that childhood ends at 15. A boy who is buried at 17 may be written as 15. Warnings allow for it.
+
+### Tried, with nothing found
+- The built server with a clock that could be moved: searches on both sides of midnight, edits up to
+  the deadline, and the clock jumping past a deadline or back over one, with and without a restart.
+- A full memory and a full disk. No refused write was kept and no saved one was lost. A study whose
+  deadline came while the disk was full closed once there was room.
+- 1,000 debriefs in 200 studies, against a model written from README.md and NOTES.md. It checked every
+  field and order but the best volumes, and the standings, the class, and whose debrief the convener
+  got. It also checked that each of 12,209 searches found just its records.
+- The records of 600 archives against their real families: ages, "the late", stated relationships,
+  lost volumes, bigamy, and anyone counted twice in a census.
+- 100 players who each spent all 1,820 searches of a 90-day study and drew 300 people, one of whom
+  also spent them in 49 more studies. The standings and the class took under 50 ms, a restart under
+  1 s, and clearing that member's deleted account 0.1 s.
+- Names that differ by case or by how an accent is encoded, a logout across a restart, and paging on
+  from a study that has just been deleted.
