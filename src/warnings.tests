@@ -4,8 +4,16 @@ import ./dice { pick }
 import ./fixtures { muddled_tree, true_tree }
 import ./records { Entry }
 
-// A record with one entry, for short.
-data Line { role: Role, year: Int, age: Int? = none, sex: Sex = :male, remarks: List<Text> = [] }
+// A record with one entry, for short. `others` are any more whom it names, with their ages. They
+// aren't in the tree.
+data Line {
+  role: Role,
+  year: Int,
+  age: Int? = none,
+  sex: Sex = :male,
+  remarks: List<Text> = [],
+  others: List<(Role, Int?)> = [],
+}
 
 fn he(role: Role, year: Int, age: Int? = none) -> Line { Line { role, year, age } }
 
@@ -15,11 +23,19 @@ fn late_husband(year: Int) -> Line {
   Line { role: :husband_of_deceased, year, remarks: ["miller", "the late"] }
 }
 
+fn Line.beside(self, role: Role, age: Int?) -> Line {
+  Line { ..self, others: @others + [(role, age)] }
+}
+
 fn record_of(id: Int, line: Line) -> Record {
-  Line { role, year, age, sex, remarks } = line
+  Line { role, year, age, sex, remarks, others } = line
   entry = Entry { id, role, forename: "J.", surname: "Q.", sex, age, remarks }
+  entries = List.filled_by(others.size, at => {
+    Entry { ..entry, id: 1_000 * (at + 1) + id, role: others[at].0, age: others[at].1, remarks: [] }
+  })
+
   register: records.Register = if role is :head | :child { :census } else { :baptisms }
-  Record { id, register, parish: :aldwick, year, entries: [entry] }
+  Record { id, register, parish: :aldwick, year, entries: entries + [entry] }
 }
 
 // A tree and its records. An entry's id is its position in `lines`.
@@ -148,6 +164,46 @@ test "a late husband had died by then" {
   expect kinds([late_husband(1762), he(:father, 1763)]) == []
   expect kinds([late_husband(1762), he(:father, each(1764, 1771))]) == [:alive_after_burial]
   expect kinds([he(:husband_of_deceased, 1762), he(:father, 1771)]) == []
+}
+
+test "the age at a child's burial binds the father whom it names" {
+  father = he(:father_of_deceased, 1872)
+  of_a_baby = father.beside(:deceased, age: 0)
+  expect evidence([he(:infant, each(1702, 1790)), of_a_baby]) == ["no_year_of_birth a [0, 1]"]
+  expect evidence([he(:infant, 1791), of_a_baby]) == []
+  expect evidence([he(:infant, 1702), father.beside(:deceased, age: none)]) == []
+}
+
+test "a groom's or a bride's age binds their own father, and not the other's" {
+  (role, child, in_law) =
+    each((Role.grooms_father, Role.groom, Role.bride), (:brides_father, :bride, :groom))
+  wedding = he(role, 1860).beside(in_law, age: 50)
+  father = wedding.beside(child, age: 30)
+  for year in [1745, 1821] { expect evidence([he(:infant, year), father]) == [] }
+  expect evidence([he(:infant, 1744), father]) == ["no_year_of_birth a [0, 1]"]
+  expect evidence([he(:infant, 1822), father]) == ["no_year_of_birth a [1, 0]"]
+  expect evidence([he(:deceased, 1824), father]) == []
+  expect evidence([he(:deceased, 1823), father]) == ["alive_after_burial a [0, 1]"]
+  expect evidence([he(:infant, 1822), wedding.beside(child, age: none)]) == []
+}
+
+test "the age at a wife's burial binds the husband whom it names" {
+  husband = he(:husband_of_deceased, 1850).beside(:deceased, age: 40)
+  expect evidence([he(:deceased, 1819), husband]) == []
+  expect evidence([he(:deceased, 1818), husband]) == ["alive_after_burial a [0, 1]"]
+  expect evidence([he(:infant, 1714), husband]) == []
+  expect evidence([he(:infant, 1713), husband]) == ["no_year_of_birth a [0, 1]"]
+}
+
+test "a husband was born at most 185 years before his wife's burial, however old she was" {
+  husband = he(:husband_of_deceased, 1890).beside(:deceased, age: 100)
+  expect kinds([he(:infant, 1705), husband]) == []
+  expect kinds([he(:infant, 1704), husband]) == [:no_year_of_birth]
+}
+
+test "an age in a baptism or a census binds nobody else" {
+  expect kinds([he(:infant, 1830), he(:head, 1851).beside(:child, age: 20)]) == []
+  expect kinds([he(:infant, 1830), he(:father, 1851).beside(:infant, age: 20)]) == []
 }
 
 // In these two tests, most people also have an entry that has no bearing, and so mustn't be named.
