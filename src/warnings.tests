@@ -444,6 +444,63 @@ test "the real family gets no warning when any of its people are left with no en
   }
 }
 
+// Whose father or husband each of these is named as.
+table relative_of(role: Role) -> Role? {
+  :grooms_father                              => :groom
+  :brides_father                              => :bride
+  :father_of_deceased or :husband_of_deceased => :deceased
+  else                                        => none
+}
+
+fn has_date_warning(tree: Tree, held: [Record]) -> Bool { find(tree, held).any(is_about_dates) }
+
+// Whether a man with these records of his own is warned once he's given the entry `named`. The
+// second answer is with the record cut in two, and its `relative` in his household instead.
+fn warned_both_ways(own: [Record], record: Record, named: Entry, relative: Entry) -> (Bool, Bool) {
+  var tree = Tree()
+  tree.put_person("man", records.entries_in(own) + [named.id])
+  by_record = has_date_warning(tree, own + [record])
+
+  tree.put_person("relative", [relative.id])
+  var home = Household { husband: "man" }
+  if named.role is :husband_of_deceased {
+    home.wife = "relative"
+  } else {
+    home.children = ["relative"]
+  }
+
+  tree.put_household("home", home)
+  halves = [named, relative].map(entry => Record { ..record, entries: [entry] })
+  (by_record, has_date_warning(tree, own + halves))
+}
+
+test "a father's or a husband's entry binds any namesake just as a household would" {
+  var warned = 0, spared = 0, misjudged = 0
+  for seed in 0..4 {
+    (shelves, key) = archive.generate(u64(seed))
+    lives = shelves.records
+      .flat_map(record => record.entries.map(entry => Record { ..record, entries: [entry] }))
+      .group_by(record => key.subjects[record.entries[0].id])
+
+    for record in shelves.records {
+      for named in record.entries {
+        relative =
+          record.entries.first_where(it => it.role == relative_of(named.role)) else continue
+        forename = key.family.people[key.subjects[named.id]].forename
+        for person, own in lives {
+          if key.family.people[person].forename != forename { continue }
+          others = own.filter(it => it.id != record.id)
+          (by_record, by_household) = warned_both_ways(others, record, named, relative)
+          if by_record != by_household { misjudged += 1 }
+          if by_household { warned += 1 } else { spared += 1 }
+        }
+      }
+    }
+  }
+
+  expect (misjudged, warned > 1_000, spared > 1_000) == (0, true, true)
+}
+
 // A plain model of what's possible, which tries every year of birth and of death. Keep it apart
 // from the code that it checks.
 data Span { born: Int, died: Int }
@@ -464,6 +521,10 @@ fn Span.fits(self, line: Line) -> Bool {
   }
 
   if remarks.has("the late") and @died > year { return false }
+  for (other, stated) in line.others {
+    if other != relative_of(role) or stated is none { continue }
+    if not @fits_relative(role, he(other, year, stated)) { return false }
+  }
 
   // For someone who is named beside a relative, the earliest that he could have had that child or
   // married that wife is the year that asks least of him.
@@ -480,6 +541,24 @@ fn Span.fits(self, line: Line) -> Bool {
     :father_of_deceased => fathered <= year and @could_have_child_in(fathered, :male)
     :husband_of_deceased => married <= year and @could_marry_in(married) and year - @born <= 185
   }
+}
+
+// Whether he could be the husband or the father of someone who has just this line, with its age.
+fn Span.fits_relative(self, role: Role, line: Line) -> Bool {
+  about = line.year - (line.age else panic("it gives an age"))
+  for born in about - 5..=about + 5 {
+    relative = Span { born, died: line.year }
+    wedding = max(@born, born) + 14
+    are_related = if role is :husband_of_deceased {
+      @could_marry_in(wedding) and relative.could_marry_in(wedding)
+    } else {
+      @could_have_child_in(born, :male)
+    }
+
+    if are_related and 0 <= line.year - born <= 105 and relative.fits(line) { return true }
+  }
+
+  false
 }
 
 // The longest life that fits these lines, for each year of birth that has one.
@@ -512,6 +591,15 @@ fn could_be(first: [Span], second: [Span], household: Household) -> Bool {
   }))
 }
 
+// Half of the fathers and husbands get a relative with an age. As in an archive, a bride, a groom
+// or a wife is old enough to be one.
+fn draw_relative(edit rng: random.Rng, line: Line) -> Line {
+  relative = relative_of(line.role) else return line
+  if rng.chance(0.5) { return line }
+  youngest = if line.role is :father_of_deceased { 0 } else { 13 }
+  line.beside(relative, age: rng.between(youngest, pick(edit rng, [16, 105])))
+}
+
 // Most of the years are about one of the model's limits apart.
 fn draw_lines(edit rng: random.Rng, count: Int) -> List<Line> {
   var lines = List<Line>()
@@ -526,13 +614,13 @@ fn draw_lines(edit rng: random.Rng, count: Int) -> List<Line> {
     year = if 1700 <= near <= 1899 { near } else { rng.between(1700, 1899) }
     role = pick(edit rng, if rng.chance(0.4) { [Role.infant, :deceased][..] } else { Role.all[..] })
     has_age = role is :deceased | :groom | :bride | :head | :wife | :child | :lodger
-    lines.push(
-      if role is :husband_of_deceased and rng.chance(0.5) {
-        late_husband(year)
-      } else {
-        he(role, year, age: if has_age and rng.chance(0.4) { rng.below(90) } else { none })
-      }
-    )
+    line = if role is :husband_of_deceased and rng.chance(0.5) {
+      late_husband(year)
+    } else {
+      he(role, year, age: if has_age and rng.chance(0.4) { rng.below(90) } else { none })
+    }
+
+    lines.push(draw_relative(edit rng, line))
   }
 
   lines
@@ -634,7 +722,8 @@ fn draw_life(edit rng: random.Rng, born: Int) -> List<Line> {
   if rng.chance(0.15) {
     year = born + near_one_of(edit rng, [16, 30, 48])
     role = pick(edit rng, Role.all)
-    lines.push(if role is :husband_of_deceased { late_husband(year) } else { he(role, year) })
+    line = if role is :husband_of_deceased { late_husband(year) } else { he(role, year) }
+    lines.push(draw_relative(edit rng, line))
   }
 
   lines.filter(line => 1700 <= line.year <= 1899)
