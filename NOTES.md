@@ -40,7 +40,10 @@
   entries, and reach through any number of parents, children and spouses.
 - A man who is named as a father or a husband at a wedding or a burial was born at most 185 years
   before it.
-- Only households relate people's dates. Being named in the same record doesn't.
+- Where a wedding or a burial gives the age of the groom, the bride or the deceased, it binds the
+  father or husband whom it names for them, as if that one entry were his child or wife in a
+  household, whether or not it's in my tree. A warning names his entry, and not theirs. Otherwise
+  only households relate people's dates, and being named in the same record doesn't.
 - `dates_cannot_fit` names nobody whom another warning about dates names, and those whom none names
   have dates that fit. So of two clashes that share a person, the second may show only once the first
   is mended. The warnings that aren't about dates are `two_baptisms`, `two_burials`,

@@ -93,6 +93,10 @@ show whole households, so they're a good place to start.
 too young, too old or dead, spouses who died as children, and the like. Each names the entries that
 it rests on. They don't stop you or cost points, and a tree with none can still be wrong.
 
+The age of a groom, a bride or the deceased also limits the dates of the father or husband who is
+named for them. So you're warned if you give a man baptized in 1702 the father's entry at a baby's
+burial in 1872, even if the baby isn't in your tree.
+
 A clash that only shows across several links, such as a mother whose children are 40 years apart,
 gets `dates_cannot_fit`, even if the people in between have no entries. It names just those who take
 part, and its message goes through the links with their years. If the links can't fit whatever the

@@ -7,8 +7,12 @@ pub const oldest_mother = 50
 pub const oldest_father = 80
 pub const longest_life = 105
 
-// An entry, with the record that it's in.
-pub data Mention { entry: Entry, record: RecordId, year: Int, is_census: Bool }
+// The fewest and the most years that can have passed since someone's birth.
+pub data Ages { fewest: Int, most: Int }
+
+// An entry, with the record that it's in. At a wedding or a burial, a father's `relative` is his
+// child, and a husband's is his wife.
+pub data Mention { entry: Entry, record: RecordId, year: Int, is_census: Bool, relative: Ages? }
 
 pub fn mentions_in(held: [Record]) -> Map<EntryId, Mention> {
   claim every record in held {
@@ -19,7 +23,9 @@ pub fn mentions_in(held: [Record]) -> Map<EntryId, Mention> {
   for record in held {
     is_census = record.register is :census
     for entry in record.entries {
-      mentions[entry.id] = Mention { entry, record: record.id, year: record.year, is_census }
+      relative = relatives_ages(record, entry.role)
+      mentions[entry.id] =
+        Mention { entry, record: record.id, year: record.year, is_census, relative }
     }
   }
 
@@ -38,6 +44,25 @@ table years_since_birth(role: Role) -> (Int, Int) {
   :father_of_deceased or :husband_of_deceased => (youngest_parent, oldest_father + longest_life)
 }
 
+fn ages_of(role: Role, stated: Int?) -> Ages {
+  (fewest, most) = years_since_birth(role)
+  age = stated else return Ages { fewest, most }
+  Ages { fewest: max(fewest, age - age_error(age)), most: min(most, age + age_error(age)) }
+}
+
+// Whose father or husband someone in this role is, at a wedding or a burial.
+table named_for(role: Role) -> Role? {
+  :grooms_father                              => :groom
+  :brides_father                              => :bride
+  :father_of_deceased or :husband_of_deceased => :deceased
+  else                                        => none
+}
+
+fn relatives_ages(record: Record, role: Role) -> Ages? {
+  relative = try named_for(role)
+  ages_of(relative, record.entries.first_where(it => it.role == relative)?.age)
+}
+
 // A year, and the entries that it rests on.
 pub data Clue { year: Int, entries: List<EntryId> }
 
@@ -45,24 +70,28 @@ fn Mention.clue(self, years_earlier: Int) -> Clue {
   Clue { year: @year - years_earlier, entries: [@entry.id] }
 }
 
+fn Mention.is_of_a_husband(self) -> Bool { @entry.role is :husband_of_deceased }
+
 fn Mention.earliest_birth(self) -> Clue {
-  (_, most) = years_since_birth(@entry.role)
-  @clue(if @entry.age is some(age) { min(most, age + age_error(age)) } else { most })
+  most = ages_of(@entry.role, @entry.age).most
+  relative = @relative else return @clue(most)
+  older_by = if @is_of_a_husband() { longest_life - youngest_parent } else { oldest_father }
+  @clue(min(most, relative.most + older_by))
 }
 
+// A wife's age doesn't limit how young her husband was.
 fn Mention.latest_birth(self) -> Clue {
-  (fewest, _) = years_since_birth(@entry.role)
-  @clue(if @entry.age is some(age) { max(fewest, age - age_error(age)) } else { fewest })
+  if @relative is some(child) and not @is_of_a_husband() {
+    return @clue(child.fewest + youngest_parent)
+  }
+
+  @clue(ages_of(@entry.role, @entry.age).fewest)
 }
 
 // A father may die in the year before his child's birth, and a husband in the year of his wedding.
 fn Mention.earliest_death(self) -> Clue {
-  match @entry.role {
-    :father => @clue(1)
-    :grooms_father | :brides_father | :father_of_deceased => @clue(longest_life + 1)
-    :husband_of_deceased => @clue(longest_life - youngest_parent)
-    :infant | :mother | :groom | :bride | :deceased | :head | :wife | :child | :lodger => @clue(0)
-  }
+  relative = @relative else return @clue(if @entry.role is :father { 1 } else { 0 })
+  @clue(if @is_of_a_husband() { relative.most - youngest_parent } else { relative.most + 1 })
 }
 
 fn Mention.dead_by(self) -> Clue? {
