@@ -245,6 +245,31 @@ test "a warning about a household names the people concerned, and an entry of ea
     == ["born_after_burial a b [1, 4]"]
 }
 
+test "a slip that's repeated in several households is listed once, where it first was" {
+  expect sketch([("ann", [she(:infant, 1800)])], List.filled(3, Household { husband: "ann" }))
+      .summary()
+    == ["wrong_sex ann [0]"]
+
+  var drawn = sketch(
+    [("john", [he(:infant, 1702)]), ("sarah", [she(:infant, 1858)])],
+    List.filled(3, Household { husband: "john", wife: "sarah" }),
+  )
+
+  expect drawn.summary() == ["lives_never_met john sarah [0, 1]"]
+  drawn.tree.put_household("3", Household { husband: "sarah", wife: "john" })
+  expect drawn.summary()
+    == ["lives_never_met john sarah [0, 1]", "wrong_sex sarah [1]", "wrong_sex john [0]"]
+}
+
+test "two warnings of one kind about one person are both listed if they differ" {
+  drawn = sketch(
+    [("pat", [he(:infant, 1800), she(:bride, 1825)])],
+    [Household { husband: "pat" }, Household { wife: "pat" }],
+  )
+
+  expect drawn.summary() == ["mixed_sexes pat [0, 1]", "wrong_sex pat [1]", "wrong_sex pat [0]"]
+}
+
 fn baptized(year: Int) -> List<Line> { [he(:infant, year)] }
 
 // "a" is the parent of "b" and "c", who are baptized in these years.
