@@ -32,6 +32,9 @@ pub Warning is Json
 type Review { lives: Map<Label, Life> = Map(), warnings: List<Warning> = [] }
 
 pub fn find(tree: Tree, held: [Record]) -> List<Warning> {
+  // No warning is listed twice.
+  claim result.all_distinct(it => it)
+
   mentions = life.mentions_in(held)
   spouses = Set.of(tree.households.values().flat_map(household => household.parents()))
   var review = Review {}
