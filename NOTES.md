@@ -19,6 +19,7 @@
     close, while I share it.
 11. A merge loses none of my entries or links. What was the duplicate's is now the kept person's.
 12. A refused merge changes nothing.
+13. No warning is listed twice.
 
 ## Other rules
 - An entry is one person as named in one record, so a baptism that names three people has three.
@@ -48,6 +49,7 @@
   have dates that fit. So of two clashes that share a person, the second may show only once the first
   is mended. The warnings that aren't about dates are `two_baptisms`, `two_burials`,
   `twice_in_a_record`, `twice_in_a_census`, `mixed_sexes` and `wrong_sex`.
+- Warnings that have the same kind, people, entries and message are listed once, where the first was.
 - Even the largest tree's warnings come in under a second.
 - "The late" counts as a death by that record's year, but the lack of it doesn't show that he lived.
 - An entry has to be taken from one person before it's given to another.

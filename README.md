@@ -218,6 +218,7 @@ Proved of your searches and your tree:
   children is only tested.
 - Spouses can't be merged, and nor can children of different parents. A refused merge changes
   nothing. That an allowed merge goes through is only tested.
+- No warning is listed twice.
 
 Proved of every change that's saved, and also checked as it's made (src/state.stet):
 - A player never gets more searches on one UTC day than the study allows, and no search is lost or

@@ -48,7 +48,7 @@ pub fn find(tree: Tree, held: [Record]) -> List<Warning> {
 
   for _, household in tree.households { review.check_household(household) }
   review.check_relatives(tree.households.values())
-  review.warnings
+  Set.of(review.warnings).keys()  // Several households may give the same one.
 }
 
 fn Review.warn(edit self, kind: Kind, people: [Label], entries: [EntryId], message: Str) {
