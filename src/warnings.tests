@@ -395,6 +395,35 @@ test "people can clash with no entries at all, and then the message gives the ga
       + " yet 0 was at most 50 when 4 was born."
 }
 
+// Mary's great-grandson has a child "d", by `wife`. The households are saved in every order.
+fn marys_line(wife: Label?, d_baptized: Int) -> Sketch {
+  var households: List<Household> = [
+    Household { wife: "mary", children: ["a"] },
+    Household { husband: "a", children: ["b"] },
+    Household { husband: "b", children: ["c"] },
+    Household { husband: "c", wife, children: ["d"] },
+  ]
+
+  for at in 1..households.size { households.swap(at, each(0..at + 1)) }
+  sketch(
+    [("mary", [she(:infant, 1754)]), ("a", []), ("b", []), ("c", []), ("d", baptized(d_baptized))],
+    households,
+  )
+}
+
+test "links that no years could fit aren't blamed on the entries of those in them" {
+  drawn = marys_line("mary", 1799)
+  expect drawn.summary() == ["dates_cannot_fit a b c d mary []"]
+  expect drawn.warnings()[0].message.ends_with(
+    "d was born at least 56 years after mary was born; yet mary was at most 50 when d was born."
+  )
+}
+
+test "entries are still named where other years would fit the people who are named" {
+  expect marys_line(none, 1799).summary() == ["dates_cannot_fit a b c d mary [0, 1]"]
+  expect marys_line("mary", 1814).summary() == ["parent_too_old d mary [0, 1]"]
+}
+
 test "a warning that isn't about dates doesn't hide one that is" {
   expect siblings([he(:groom, 1831)], :female, 1800, 1837).summary()
     == ["wrong_sex a [0]", "dates_cannot_fit a b c [1, 2]"]
