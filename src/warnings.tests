@@ -849,6 +849,10 @@ fn Sketch.fault_in(self, warnings: [Warning]) -> Text? {
       return "{entries} aren't theirs"
     }
 
+    if not entries.is_empty() and not @is_possible(people, []) {
+      return "{entries} are blamed, though no years could fit {people}"
+    }
+
     if warning.kind is not :dates_cannot_fit { continue }
     for person in people {
       if named.count(other => other == person) > 1 { return "{person} is named twice" }
@@ -877,4 +881,43 @@ test "each clash in a family is real and needs all its people, and everyone else
 
   expect (misjudged.size, misjudged.first_items(1).join("")) == (0, "")
   expect possible > 1_000 and chains > 500
+}
+
+// A line of descent whose founder is also the spouse of the last parent in it. That's impossible
+// whatever the years once it's long enough, which `draw_family` seldom draws.
+fn draw_ring(edit rng: random.Rng) -> Sketch {
+  labels: List<Label> = List.filled_by(rng.between(4, most_relatives), number => "p{number}")
+  var households = List<Household>(), people = List<(Label, List<Line>)>()
+  for at in 1..labels.size {
+    parent = some(labels[at - 1])
+    spouse: Label? = if at == labels.size - 1 { labels[0] } else { none }
+    (husband, wife) = if rng.chance(0.5) { (parent, spouse) } else { (spouse, parent) }
+    households.push(Household { husband, wife, children: [labels[at]] })
+  }
+
+  (first, generation) = (rng.between(1720, 1780), rng.between(8, 18))
+  for at, label in labels {
+    people.push((label, draw_life(edit rng, first + at * generation)))
+  }
+
+  rng.shuffle(edit households)
+  sketch(people, households)
+}
+
+test "in a ring of relatives, entries are named only if other years could fit" {
+  set_time_limit(2m)
+  var rng = random.new(1), for_links = 0, for_entries = 0, misjudged = List<Text>()
+  for _ in 0..2_000 {
+    drawn = draw_ring(edit rng)
+    warnings = drawn.warnings().filter(is_about_dates)
+    if drawn.fault_in(warnings) is some(fault) {
+      misjudged.push("{fault}: {drawn.lines} {drawn.tree.owners} {drawn.tree.households}")
+    }
+
+    for_links += warnings.count(it => it.entries.is_empty())
+    for_entries += warnings.count(it => it.kind is :dates_cannot_fit and not it.entries.is_empty())
+  }
+
+  expect (misjudged.size, misjudged.first_items(1).join("")) == (0, "")
+  expect for_links > 100 and for_entries > 100
 }
