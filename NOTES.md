@@ -19,7 +19,7 @@
     close, while I share it.
 11. A merge loses none of my entries or links. What was the duplicate's is now the kept person's.
 12. A refused merge changes nothing.
-13. No warning is listed twice.
+13. No warning is listed twice, and none blames my entries for links that no years could fit.
 
 ## Other rules
 - An entry is one person as named in one record, so a baptism that names three people has three.
@@ -49,6 +49,8 @@
   have dates that fit. So of two clashes that share a person, the second may show only once the first
   is mended. The warnings that aren't about dates are `two_baptisms`, `two_burials`,
   `twice_in_a_record`, `twice_in_a_census`, `mixed_sexes` and `wrong_sex`.
+- Whether links could fit is asked of just the people whom a warning names. So a mother who is too
+  old for her child gets `parent_too_old`, with their entries, even if they're in a wider clash too.
 - Warnings that have the same kind, people, entries and message are listed once, where the first was.
 - Even the largest tree's warnings come in under a second.
 - "The late" counts as a death by that record's year, but the lack of it doesn't show that he lived.

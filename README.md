@@ -99,8 +99,8 @@ burial in 1872, even if the baby isn't in your tree.
 
 A clash that only shows across several links, such as a mother whose children are 40 years apart,
 gets `dates_cannot_fit`, even if the people in between have no entries. It names just those who take
-part, and its message goes through the links with their years. If the links can't fit whatever the
-years are, it gives the gap instead, and names no entries.
+part, and its message goes through the links with their years. If their links can't fit whatever
+the years are, it gives the gap instead, and names no entries.
 
 **Scoring** takes each of your people to be whoever most of their entries are really about.
 

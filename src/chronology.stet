@@ -7,7 +7,8 @@ import ./names { Sex }
 import ./records { EntryId }
 import ./timeline { Event, Limit, Ring, Timeline, Years }
 
-// These people can't all have lived as their entries and households say, though any fewer could.
+// These people can't all have lived as their entries and households say, though any fewer could. If
+// their households alone rule it out, no entries are named.
 pub data Clash { people: List<Label>, entries: List<EntryId>, message: Text }
 
 type Person = Int  // A position in `Chronology.people`.
@@ -138,24 +139,35 @@ fn Chronology.people_in(self, ring: Ring) -> Set<Person> {
   Set.of(ring.filter_map(at => person_at(@timeline.limits[at].from)))
 }
 
-// A ring may go through more people than it needs to, so this tries it without each in turn. All
-// but the newcomer have years that fit already.
+// A ring may go through more people than it needs to, so this tries it without each in turn, and
+// then without the records. All but the newcomer have years that fit already.
 fn Chronology.narrow(self, take ring: Ring, years: Years, newcomer: Person) -> Ring {
   var people = @people_in(ring)
   for spared in people.keys() {
     if spared == newcomer or not people.has(spared) { continue }
-    var fewer = @timeline.no_years()
-    fewer[year_zero] = years[year_zero]
-    for person in people {
-      if person == spared or person == newcomer { continue }
-      for event in [birth(person), death(person)] { fewer[event] = years[event] }
-    }
-
+    var fewer = @years_of(people, years)
+    leave_out(edit fewer, spared)
+    leave_out(edit fewer, newcomer)
     ring = @place(edit fewer, newcomer) else continue
     people = @people_in(ring)
   }
 
-  ring
+  if not ring.any(at => @timeline.limits[at].from == year_zero) { return ring }
+  var undated = @years_of(people, years)
+  undated[year_zero] = none
+  leave_out(edit undated, newcomer)
+  @place(edit undated, newcomer) else ring
+}
+
+// Leaves out everyone but these people.
+fn Chronology.years_of(self, people: Set<Person>, years: Years) -> Years {
+  var kept = @timeline.no_years()
+  kept[year_zero] = years[year_zero]
+  for person in people {
+    for event in [birth(person), death(person)] { kept[event] = years[event] }
+  }
+
+  kept
 }
 
 fn Chronology.describe(self, event: Event) -> Text {
