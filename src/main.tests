@@ -167,6 +167,26 @@ test "each player gets a few searches a day, and a repeat or a lost volume costs
   })
 }
 
+test "a search past the allowance is told to wait until midnight" with scenarios {
+  with_server(() => {
+    ann = sign_up("ann")
+    study = open_study(ann, `{"title":"Autumn","searches_per_day":1}`)
+    (wanted, path) = (queries(ann, study), "{study}/searches")
+    midnight = Clock.now().round_up(day) + day
+    wait(midnight - 18h - Clock.now())
+    expect ann.post(path, wanted[0]).status() == 200
+    early = ann.post(path, wanted[1])
+    expect early.status() == 429 and early.header("retry-after") == "64800"
+
+    wait(midnight - 500ms - Clock.now())
+    late = ann.post(path, wanted[1])
+    expect late.status() == 429 and late.header("retry-after") == "1"
+
+    wait(midnight - Clock.now())
+    expect ann.post(path, wanted[1]).status() == 200
+  })
+}
+
 test "a search has to be narrow" with scenarios {
   with_server(() => {
     ann = sign_up("ann")
