@@ -30,7 +30,8 @@
 - Ids may show roughly how large the archive is, but nothing of who is in it.
 - A new study's title can't be only white space or have a control character, as Unicode defines
   those. It's kept as it was sent, and a study that's already saved keeps whatever title it has.
-- A day begins at midnight UTC, and unused searches don't carry over. One too many gets 429.
+- A day begins at midnight UTC, and unused searches don't carry over. One too many gets 429, whose
+  `Retry-After` is the seconds until the next midnight, rounded up, even if the study closes sooner.
 - A search that finds nothing still counts. Repeating one exactly is free, and one for which no
   volume survives is refused at no cost.
 - About one event in 25 was never written down, even where its volume survives.

@@ -33,7 +33,9 @@ pub fn Desk.order(edit self, archive: Archive, query: Query, now: Moment) -> Sea
 
   search = Search { query, day: notebook.day_of(now), found: query.find(archive) }
   if not @notebook.add(search) {
-    fail error.new(429, "You have no searches left until midnight UTC.", code: "no_searches_left")
+    spent =
+      error.new(429, "You have no searches left until midnight UTC.", code: "no_searches_left")
+    fail error.with_retry_after(spent, notebook.rest_of_day(now))
   }
 
   search

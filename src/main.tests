@@ -182,7 +182,7 @@ test "a search past the allowance is told to wait until midnight" with scenarios
     late = ann.post(path, wanted[1])
     expect late.status() == 429 and late.header("retry-after") == "1"
 
-    wait(midnight - Clock.now())
+    wait((midnight - Clock.now()).round_up(1ms))  // `wait` drops any fraction of a millisecond.
     expect ann.post(path, wanted[1]).status() == 200
   })
 }

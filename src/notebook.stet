@@ -13,6 +13,8 @@ pub fn day_of(now: Moment) -> Int {
   now.ms().floor_div(86_400_000)
 }
 
+pub fn rest_of_day(now: Moment) -> Duration { now.round_down(24h) + 24h - now }
+
 pub type Notebook { pub readonly allowance: Allowance, pub readonly searches: List<Search> = [] }
   // No day has more searches than the allowance.
   // allow(slow-guard): a study has at most 91 days of 20 searches, and only the store reads one.
