@@ -24,8 +24,13 @@ pub fn mentions_in(held: [Record]) -> Map<EntryId, Mention> {
     is_census = record.register is :census
     for entry in record.entries {
       relative = relatives_ages(record, entry.role)
-      mentions[entry.id] =
-        Mention { entry, record: record.id, year: record.year, is_census, relative }
+      mentions[entry.id] = Mention {
+        entry,
+        record: record.id,
+        year: record.year,
+        is_census,
+        relative,
+      }
     }
   }
 
