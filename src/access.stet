@@ -74,6 +74,18 @@ pub fn final_points(state: State, study_id: Str) -> List<(Text, Int)> {
 
 // The debrief of the player with this name, for the convener with whom they share it.
 pub fn shared_debrief(state: State, viewer: Viewer, study_id: Str, name: Str) -> Debrief {
+  claim if succeeds { may_teach(state, viewer, study_id) }
+  claim if succeeds {
+    state.studies.row(study_id) is some(study) and any player, its_name in study.players {
+      its_name == name
+        and work_shared_by(state, study_id, player) is some(desk)
+        and identical(
+          result,
+          debrief_of(desk, whole_archive(state, study_id), answer_key(state, study_id)),
+        )
+    }
+  }
+
   study = taught_study(state, viewer, study_id)
   for player, its_name in study.players {
     if its_name != name { continue }
@@ -102,9 +114,17 @@ fn shared_desk(state: State, viewer: Viewer, study_id: Str, player: Str) -> Desk
     (result is none) == (state.sharers.row((study_id, player)) is none)
   }
 
+  claim if succeeds { identical(result, work_shared_by(state, study_id, player)) }
+
   _ = taught_study(state, viewer, study_id)
   if not state.sharers.has((study_id, player)) { return none }
   desk_of(state, Viewer { reader: private_rows.read_as(player) }, study_id)
+}
+
+// The desk that's stored for this player, if they share it.
+spec fn work_shared_by(state: State, study_id: Str, player: Str) -> Desk? {
+  if state.sharers.row((study_id, player)) is none { return none }
+  state.desks.row((study_id, player))?.read(private_rows.read_as(player))
 }
 
 spec fn may_teach(state: State, viewer: Viewer, study_id: Str) -> Bool {

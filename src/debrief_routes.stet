@@ -20,6 +20,13 @@ data Whose { player: Text? }
 Whose is http.Query { null_is_none = false }
 
 fn show(caller: SignedIn<Text>, request: Request, id: Str, whose: Whose) -> Debrief {
+  // Someone who names a player is sent what's shared with them under that name, in that study.
+  claim if succeeds and whose.player is some(wanted) {
+    any access.shared_debrief(_, viewer, study_id, name) returned told {
+      viewer.id() == caller.id and study_id == id and name == wanted and identical(result, told)
+    }
+  }
+
   database.read(request, state => {
     viewer = access.viewer_for(caller)
     if whose.player is some(name) { return access.shared_debrief(state, viewer, id, name) }
