@@ -5,7 +5,7 @@ import server/http
 import server/private_rows { Private, Reader }
 import server/saved_state { Tx }
 import ./archive { AnswerKey, Archive }
-import ./class { Class, class_of, outline_of }
+import ./class { Class, Outline, class_of, outline_of }
 import ./debrief { Debrief, debrief_of }
 import ./desk { Desk }
 import ./scoring
@@ -98,13 +98,33 @@ pub fn shared_debrief(state: State, viewer: Viewer, study_id: Str, name: Str) ->
 
 // Those who share their debriefs with the convener, taken together.
 pub fn shared_class(state: State, viewer: Viewer, study_id: Str) -> Class {
+  claim if succeeds {
+    outlines = shared_outlines(state, viewer, study_id)
+    identical(result, class_of(outlines, answer_key(state, study_id).family))
+  }
+
+  class_of(shared_outlines(state, viewer, study_id), answer_key(state, study_id).family)
+}
+
+fn shared_outlines(state: State, viewer: Viewer, study_id: Str) -> List<Outline> {
+  claim if succeeds { may_teach(state, viewer, study_id) }
+
+  // Each is made from the desk of a player who shares, and has that player's name.
+  claim if succeeds {
+    (answers, shelves) = (answer_key(state, study_id), whole_archive(state, study_id))
+    state.studies.row(study_id) is some(taught) and every outline in result {
+      any player, name in taught.players {
+        work_shared_by(state, study_id, player) is some(desk)
+          and identical(outline, outline_of(name, desk, shelves, answers))
+      }
+    }
+  }
+
   study = taught_study(state, viewer, study_id)
   (key, archive) = (answer_key(state, study_id), whole_archive(state, study_id))
-  outlines = study.players.filter_map((player, name) => {
+  study.players.filter_map((player, name) => {
     outline_of(name, try shared_desk(state, viewer, study_id, player), archive, key)
   })
-
-  class_of(outlines, key.family)
 }
 
 // Returns none if the player isn't sharing. It's private, since a desk tells more than its debrief.

@@ -14,6 +14,8 @@ import ./scoring
 pub data Outline { player: Text, points: Int, within_reach: Int, people: List<PersonCost> }
 
 pub fn outline_of(player: Str, desk: Desk, archive: Archive, key: AnswerKey) -> Outline {
+  claim result.player == player and result.points == scoring.score(desk.tree, archive, key).points()
+
   held = desk.notebook.held(archive.records)
   score = scoring.score(desk.tree, archive, key)
   Outline {
@@ -31,6 +33,14 @@ pub Class is Json
 
 // Players who tie stay in the order given, which is how the standings have them.
 pub fn class_of(outlines: [Outline], family: Family) -> Class {
+  // Each row is one player's own.
+  claim result.players.size == outlines.size
+  claim every row in result.players {
+    any it in outlines {
+      row.player == it.player and row.points == it.points and row.within_reach == it.within_reach
+    }
+  }
+
   var costs = Map<PersonId, Int>()
   for outline in outlines {
     for each in outline.people { costs.get_or_insert(each.who.value.person, 0) += each.cost }

@@ -60,5 +60,11 @@ fn take_back(caller: SignedIn<Text>, request: Request, id: Str) -> Response {
 }
 
 fn show_class(caller: SignedIn<Text>, request: Request, id: Str) -> Class {
+  claim if succeeds {
+    any access.shared_class(_, viewer, study_id) returned taught {
+      viewer.id() == caller.id and study_id == id and identical(result, taught)
+    }
+  }
+
   database.read(request, state => access.shared_class(state, access.viewer_for(caller), id))
 }
