@@ -20,6 +20,8 @@
 11. A merge loses none of my entries or links. What was the duplicate's is now the kept person's.
 12. A refused merge changes nothing.
 13. No warning is listed twice, and none blames my entries for links that no years could fit.
+14. A convener is shown only the work of the sharing player whom they ask for, or, in the class, of
+    those who share.
 
 ## Other rules
 - An entry is one person as named in one record, so a baptism that names three people has three.

@@ -243,10 +243,13 @@ Proved of what a player can learn (src/secrecy.stet and src/access.stet):
   depend on the real family, or on records that you haven't ordered. A search that's accepted tells
   you only of the records that match it.
 - Only a convener who is still in the study can get another player's debrief, after the close, and
-  only by asking for someone who is sharing. That they're sent that player's debrief, and nothing
-  else of anyone's work, is only tested.
+  only by asking for someone who is sharing. It's made from that player's own searches and tree,
+  and nobody else's.
+- The same goes for the class, which is made only from the work of those who share. Each row has
+  one of their names, with that player's own points. That nobody who shares is refused, left out or
+  listed twice is only tested.
 
-Those three trust src/state.stet and src/access.stet, where a mistake could hand out the answers or
+Those four trust src/state.stet and src/access.stet, where a mistake could hand out the answers or
 a player's work without failing a proof. They don't cover the request that invents the archive,
 which is only tested, or how long a reply takes, or what your own records imply: their ids give away
 roughly how large the archive is.
@@ -272,7 +275,7 @@ Proved of a debrief (src/debrief.stet):
 
 So the sum is proved, but not its parts. `within_reach` itself, the people and links that are
 listed, their costs and other details, and the best volumes are only tested, against a plain model.
-The class is only tested, by examples.
+The class's order, its `within_reach` and its `hardest` are only tested, by examples.
 
 Proved of the records: rounding never moves an age by more than a fixed margin. That the margin is
 five years for an adult and one for a child, and that the warnings allow for it, are only tested.

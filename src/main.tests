@@ -992,6 +992,28 @@ test "merging two Johns outlasts a restart, and takes the score from 9 to 12" wi
   })
 }
 
+test "the convener is shown Bob's work, and not Cy's, when their points differ" with scenarios {
+  scenarios.run(sisters_main, () => {
+    (study, convener) = hold_sisters()
+    (cy, bob) = (sign_up("cy"), sign_up("bob"))
+    for player in [cy, bob] {
+      expect player.post("{study}/players", "").status() == 200
+      expect search_volume(player, study, 0).status() == 200
+      draw_two_johns(player, study)
+    }
+
+    expect merge(cy, study, "john-1", "john-2").status() == 204
+    expect bob.put("{study}/sharing", "").status() == 204
+    expect convener.post("{study}/close", "").status() == 200
+
+    expect [bob, cy].map(player => player.get("{study}/debrief").int_at("points")) == [9, 12]
+    expect convener.get("{study}/debrief?player=bob").body == bob.get("{study}/debrief").body
+    expect convener.get("{study}/class").json_at("players")
+      == `[{"player":"bob","points":9,"within_reach":12}]`
+    expect convener.get("{study}/debrief?player=cy").status() == 404
+  })
+}
+
 test "a merge into the later John keeps his place, and frees the other's label" with scenarios {
   scenarios.run(sisters_main, () => {
     (study, di) = hold_sisters()
