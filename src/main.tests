@@ -843,6 +843,9 @@ test "before the close, nobody can tell what's in the records that they haven't 
     expect put_person(bo, study, "john", [2]).text_at("error") == "not_held"
     expect put_person(bo, study, "john", [0, 1]).status() == 204
     expect bo.get("{study}/warnings").int_at("warnings.size") > 0
+
+    // Outsiders wait as Retry-After says, and tomorrow Bo could simply order the burial.
+    scenarios.main_host().set_clock_speed(0)
   })
 }
 
