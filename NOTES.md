@@ -32,6 +32,8 @@
 - Ids may show roughly how large the archive is, but nothing of who is in it.
 - A new study's title can't be only white space or have a control character, as Unicode defines
   those. It's kept as it was sent, and a study that's already saved keeps whatever title it has.
+  A title may be invisible, if Unicode calls it neither white space nor control characters.
+- An unknown query parameter is ignored.
 - A day begins at midnight UTC, and unused searches don't carry over. One too many gets 429, whose
   `Retry-After` is the seconds until the next midnight, rounded up, even if the study closes sooner.
 - A search that finds nothing still counts. Repeating one exactly is free, and one for which no
@@ -58,6 +60,8 @@
 - Even the largest tree's warnings come in under a second.
 - "The late" counts as a death by that record's year, but the lack of it doesn't show that he lived.
 - An entry has to be taken from one person before it's given to another.
+- A person's sex is judged only by their entries, so someone with none may be both a husband and a
+  wife.
 - A person may have no entries. Their links then neither earn nor cost points.
 - A person may be a spouse in several households, but a child in only one. A household's children
   are the children of both its spouses, so a stepchild goes in another.

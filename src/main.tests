@@ -641,6 +641,7 @@ test "only the convener gets a player's debrief, after the close, while it's sha
     }
 
     expect ann.get("/studies/unknown/debrief?player=bob").status() == 404
+    expect ann.get("{study}/debrief?name=bob").body == ann.get("{study}/debrief").body
 
     expect cy.put("{study}/sharing", "").status() == 204
     expect bob.delete("{study}/sharing").status() == 204

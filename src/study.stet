@@ -15,6 +15,7 @@ test is_legible {
   " Winter class "         => true
   "Cours d'été"            => true
   "👩\u{200d}🏫"           => true
+  "\u{200b}"               => true
   "   "                    => false
   "\u{a0}\u{2003}\u{3000}" => false
   "a\nb"                   => false

@@ -270,6 +270,11 @@ test "two warnings of one kind about one person are both listed if they differ" 
   expect drawn.summary() == ["mixed_sexes pat [0, 1]", "wrong_sex pat [1]", "wrong_sex pat [0]"]
 }
 
+test "someone with no entries may be both a husband and a wife" {
+  expect sketch([("pat", [])], [Household { husband: "pat" }, Household { wife: "pat" }]).summary()
+    == []
+}
+
 fn baptized(year: Int) -> List<Line> { [he(:infant, year)] }
 
 // "a" is the parent of "b" and "c", who are baptized in these years.
