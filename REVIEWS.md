@@ -53,7 +53,8 @@ since answered all six, and NOTES.md has the rules.
 **No bug found.**
 
 ### For the owner to decide
-Each was seen on the built server. The spec doesn't settle them, so none is counted as a bug.
+Each was seen on the built server. The spec doesn't settle them, so none is counted as a bug. The
+owner has since answered all four, and NOTES.md has the rules.
 1. **Should a record's own ages bind the relatives whom it names?** A man who was baptized in 1700
    can be given the father's entry at the burial of a baby, aged 0, in 1825, and gets no warning. He
    gets `parent_too_old` only once the baby is in his household. NOTES.md means this ("Only
@@ -67,7 +68,7 @@ Each was seen on the built server. The spec doesn't settle them, so none is coun
 
 ### Gaps in the claims
 Five slips were planted together in a copy, and all 126 claims were still proved. None is in the
-program, and README.md now says that each of these is only tested.
+program. The first now fails a proof, and README.md says that each of the rest is only tested.
 - The convener is given the desk of a player who isn't sharing, when they ask for one who is.
 - A debrief has empty lists, and a `within_reach` that's just its `points`.
 - A search saves other records than those that match it.
@@ -96,7 +97,7 @@ Three slips in the test of whether a study is open were each caught by the proof
 
 ## 2027-01-09: third review, of what the second didn't try
 
-### Bug
+### Bug, now fixed
 **A warning blames the records for links that no years could fit.** It's a small one: the player is
 warned, and each sentence is true, but they're pointed at the wrong thing.
 
@@ -122,7 +123,8 @@ warned, and each sentence is true, but they're pointed at the wrong thing.
   to 98 years after Mary's, got either this warning or `parent_too_old`, again with both baptisms.
 
 ### For the owner to decide
-Each was seen on the built server, and none is counted as a bug.
+Each was seen on the built server, and none is counted as a bug. The first and the third have since
+been changed, and NOTES.md has the rules.
 1. **Should `Retry-After` point to midnight?** A search past the allowance at 05:38 UTC gets 429 with
    `retry-after: 1`. Its message is right, but a client that obeys the header would ask every second
    for 18 hours.
