@@ -70,6 +70,56 @@ test "a title can't be blank or have a line break, and is kept as it was sent" w
   })
 }
 
+fn titled(title: Str) -> Text { json.object().put("title", title).finish() }
+
+test "a title has at most 80 characters" with scenarios {
+  with_server(() => {
+    ann = sign_up("ann")
+    expect ann.post("/studies", titled("é".repeat(80))).status() == 201
+    expect ann.post("/studies", titled("é".repeat(81))).status() == 400
+  })
+}
+
+fn titles_on(page: Reply) -> List<Text> {
+  List.filled_by(page.int_at("studies.size"), at => page.text_at("studies.{at}.title"))
+}
+
+test "studies are listed newest first, 50 to a page" with scenarios {
+  with_server(() => {
+    (ann, bob) = (sign_up("ann"), sign_up("bob"))
+    expect ann.get("/studies").body == `{"studies":[],"next":null}`
+    for number in 1..=50 { _ = open_study(ann, titled("{number}")) }
+    full = ann.get("/studies")
+    expect full.int_at("studies.size") == 50 and full.json_at("next") == "null"
+
+    _ = open_study(bob, titled("51"))
+    first = ann.get("/studies")
+    expect titles_on(first) == List.filled_by(50, at => "{51 - at}")
+    second = ann.get("/studies?from={first.text_at("next")}")
+    expect titles_on(second) == ["1"] and second.json_at("next") == "null"
+  })
+}
+
+fn expect_too_many_studies(refused: Reply) {
+  expect refused.status() == 409 and refused.text_at("message") == "You are in too many studies."
+}
+
+test "a member of 50 studies has to leave one before they open or join another" with scenarios {
+  with_server(() => {
+    (ann, bob) = (sign_up("ann"), sign_up("bob"))
+    (anns, bobs) = (List.filled_by(50, _ => open_study(ann)), open_study(bob))
+    expect_too_many_studies(ann.post("/studies", titled("One more")))
+    expect_too_many_studies(ann.post("{bobs}/players", ""))
+
+    expect ann.post("{anns[0]}/close", "").status() == 200
+    expect_too_many_studies(ann.post("/studies", titled("One more")))
+    expect_too_many_studies(ann.post("{bobs}/players", ""))
+
+    expect ann.delete("{anns[0]}/players/me").status() == 204
+    expect ann.post("{bobs}/players", "").status() == 200
+  })
+}
+
 test "each study has an archive of its own, which outlasts a restart" with scenarios {
   with_server(() => {
     ann = sign_up("ann")
@@ -215,6 +265,42 @@ test "a player holds just the records that their searches found" with scenarios 
   })
 }
 
+fn expect_in_order(reply: Reply) {
+  listed = json.decode<List<Record>>(reply.json_at("records"))
+  expect listed.map(record => (record.year, record.id)).is_sorted()
+}
+
+test "a narrower search costs one too, and each is listed once, in the order first made"
+    with scenarios {
+  with_server(() => {
+    cy = sign_up("cy")
+    study = open_study(cy)
+    whole = volumes_of(cy, study).first_where(it => it.survives) else panic("some survive")
+    narrow = Volume { ..whole, to: whole.from + 1 }
+    expect [whole, narrow, whole].map(
+      it => cy.post("{study}/searches", query_for(it)).int_at("searches_left")
+    ) == [4, 3, 3]
+
+    listed = cy.get("{study}/searches")
+    expect listed.int_at("searches.size") == 2
+    expect [0, 1].map(at => listed.int_at("searches.{at}.query.to")) == [whole.to, narrow.to]
+  })
+}
+
+test "records are in order of year and then of id" with scenarios {
+  with_server(() => {
+    cy = sign_up("cy")
+    study = open_study(cy, generous)
+    for query in queries(cy, study)[..20].reversed() {
+      expect_in_order(cy.post("{study}/searches", query))
+    }
+
+    expect_in_order(cy.get("{study}/records"))
+    years = records_of(cy, study).map(record => record.year)
+    expect 1 < Set.of(years).size < years.size  // Some years differ, and some tie.
+  })
+}
+
 // `simulate` runs this many times, with the server's tasks in other orders, and with a crash, a
 // power loss or a disk fault at each write in turn.
 test "searches sent at once never beat the allowance, and one that's delivered is kept"
@@ -316,6 +402,25 @@ test "a player links people into households" with scenarios {
     start([])
     expect ann.get("{study}/tree").json_at("households.mill") == family
     expect [ann.delete(path).status(), ann.delete(path).status()] == [204, 404]
+  })
+}
+
+test "a label has at most 40 letters, and a household at most 30 children" with scenarios {
+  with_server(() => {
+    ann = sign_up("ann")
+    study = open_study(ann)
+    expect put_person(ann, study, "a".repeat(40), []).status() == 204
+    expect put_person(ann, study, "a".repeat(41), []).status() == 404
+
+    children = List.filled_by(31, number => "child-{number}")
+    for child in children { add_people(ann, study, [child]) }
+    (full, overfull) = (
+      json.object().put("children", children[..30]).finish(),
+      json.object().put("children", children).finish(),
+    )
+    expect ann.put("{study}/households/mill", full).status() == 204
+    expect ann.put("{study}/households/mill", overfull).status() == 400
+    expect ann.get("{study}/tree").json_at("households.mill") == full
   })
 }
 
@@ -545,6 +650,26 @@ test "the score and the standings show a player's losses, and the total that was
     }
 
     expect score.int_at("possible_points") == joins + 2 * score.int_at("missed.size")
+  })
+}
+
+test "players who tie are in the order in which they joined, and one who leaves drops out"
+    with scenarios {
+  with_server(() => {
+    (di, ed, flo) = (sign_up("di"), sign_up("ed"), sign_up("flo"))
+    study = open_study(flo, generous)
+    for player in [ed, di] { expect player.post("{study}/players", "").status() == 200 }
+    entries = find_baptism(flo, study).entries[..2].map(it => it.id)
+    expect put_person(flo, study, "john", entries).status() == 204
+    expect flo.post("{study}/close", "").status() == 200
+    expect flo.get("{study}/standings").json_at("standings")
+      == `[{"place":1,"player":"ed","points":0},`
+        + `{"place":1,"player":"di","points":0},`
+        + `{"place":3,"player":"flo","points":-1}]`
+
+    expect ed.delete("{study}/players/me").status() == 204
+    expect flo.get("{study}/standings").json_at("standings")
+      == `[{"place":1,"player":"di","points":0},{"place":2,"player":"flo","points":-1}]`
   })
 }
 
@@ -1109,5 +1234,45 @@ test "an old session needs the password to delete the account" with scenarios {
     wait(day)
     expect ann.delete("/me").status() == 403
     expect ann.call("DELETE", "/me", `{"password":"ann password"}`).status() == 204
+  })
+}
+
+test "a login needs no password to delete the account until it's ten minutes old" with scenarios {
+  with_server(() => {
+    (ann, bob) = (sign_up("ann"), sign_up("bob"))
+    wait(9m)
+    expect ann.delete("/me").status() == 204
+    wait(2m)
+    refused = bob.delete("/me")
+    expect refused.status() == 403 and refused.text_at("error") == "bad_password"
+  })
+}
+
+test "logging out ends just that session, even across a restart" with scenarios {
+  with_server(() => {
+    _ = sign_up("bob")
+    (first, second) = (log_in("bob"), log_in("bob"))
+    expect first.post("/logout", "").status() == 204
+    expect [first, second].map(it => it.get("/studies").status()) == [401, 200]
+
+    kill()
+    start([])
+    expect [first, second].map(it => it.get("/studies").status()) == [401, 200]
+  })
+}
+
+test "a token lasts 30 days, however often it's used" with scenarios {
+  with_server(() => {
+    bob = sign_up("bob")
+    for _ in 0..29 {
+      move_clock(day)
+      expect bob.get("/studies").status() == 200
+    }
+
+    move_clock(day - 1m)
+    expect bob.get("/studies").status() == 200
+    move_clock(2m)
+    expect bob.get("/studies").status() == 401
+    expect log_in("bob").get("/studies").status() == 200
   })
 }

@@ -245,6 +245,34 @@ test "a warning about a household names the people concerned, and an entry of ea
     == ["born_after_burial a b [1, 4]"]
 }
 
+fn messages(first: [Line], second: [Line] = [], household: Household = Household {}) -> List<Text> {
+  warnings_for(first, second, household).map(warning => warning.message)
+}
+
+test "a warning about a household gives the limit or the year that rules it out" {
+  (fathered, couple) =
+    (Household { husband: "a", children: ["b"] }, Household { husband: "a", wife: "b" })
+  expect messages([he(:infant, 1700)], [he(:infant, 1713)], fathered)
+    == ["a wasn't yet 14 when b was born."]
+  expect messages([he(:infant, 1700)], [he(:infant, 1781)], fathered)
+    == ["a was over 80 when b was born."]
+  expect messages([he(:deceased, 1750)], [he(:infant, 1752)], fathered)
+    == ["a was dead by 1750, too early to be a parent of b."]
+  expect messages([he(:deceased, 1763)], [she(:infant, 1750)], couple)
+    == ["a was dead by 1763, before b was old enough to marry."]
+}
+
+test "a warning about a father's or a husband's entry gives the year that it asks of him" {
+  expect messages([he(:deceased, 1840), he(:father, 1842)])
+    == ["a was dead by 1840, yet has to be alive in 1841."]
+  expect messages([he(:infant, 1702), he(:father_of_deceased, 1872).beside(:deceased, age: 0)])
+    == ["a was born by 1702, yet not before 1791."]
+  expect messages([he(:deceased, 1823), he(:grooms_father, 1860).beside(:groom, age: 30)])
+    == ["a was dead by 1823, yet has to be alive in 1824."]
+  expect messages([he(:deceased, 1818), he(:husband_of_deceased, 1850).beside(:deceased, age: 40)])
+    == ["a was dead by 1818, yet has to be alive in 1819."]
+}
+
 test "a slip that's repeated in several households is listed once, where it first was" {
   expect sketch([("ann", [she(:infant, 1800)])], List.filled(3, Household { husband: "ann" }))
       .summary()
