@@ -2,8 +2,7 @@
 // year of birth and a year of death.
 import ./household { Household }
 import ./label { Label }
-import ./life { Clue, Life, longest_life, oldest_father, oldest_mother, youngest_parent }
-import ./names { Sex }
+import ./life { Clue, Life, Parenthood, longest_life, youngest_parent }
 import ./records { EntryId }
 import ./timeline { Event, Limit, Ring, Timeline, Years }
 
@@ -93,8 +92,15 @@ fn Chronology.limit_household(edit self, household: Household, numbers: Map<Labe
     grew_up = "{@people[spouse]} lived to be {youngest_parent}, as a spouse or a parent"
     @limit(birth(spouse), death(spouse), youngest_parent, grew_up)
 
-    sex: Sex = if household.husband == @people[spouse] { :male } else { :female }
-    for label in household.children { @limit_parent(spouse, sex, numbers.get(label) else continue) }
+    parenthood: Parenthood = if household.husband == @people[spouse] {
+      :fatherhood
+    } else {
+      :motherhood
+    }
+
+    for label in household.children {
+      @limit_parent(spouse, parenthood, numbers.get(label) else continue)
+    }
   }
 
   if spouses is [husband, wife] {
@@ -108,16 +114,20 @@ fn Chronology.limit_couple(edit self, first: Person, second: Person) {
   @limit(birth(second), death(first), youngest_parent, text)
 }
 
-fn Chronology.limit_parent(edit self, parent: Person, sex: Sex, child: Person) {
+fn Chronology.limit_parent(edit self, parent: Person, parenthood: Parenthood, child: Person) {
   (name, born) = (@people[parent], @describe(birth(child)))
-  oldest = if sex is :male { oldest_father } else { oldest_mother }
   grown = "{name} was at least {youngest_parent} when {born}"
   @limit(birth(parent), birth(child), youngest_parent, grown)
-  @limit(birth(child), birth(parent), -oldest, "{name} was at most {oldest} when {born}")
-  match sex {
-    :male => @limit(birth(child), death(parent), -1, "{name} was alive in the year before {born}")
-    :female => @limit(birth(child), death(parent), 0, "{name} was alive when {born}")
+
+  young_enough = "{name} was at most {parenthood.oldest} when {born}"
+  @limit(birth(child), birth(parent), -parenthood.oldest, young_enough)
+
+  alive = match parenthood {
+    :fatherhood => "{name} was alive in the year before {born}"
+    :motherhood => "{name} was alive when {born}"
   }
+
+  @limit(birth(child), death(parent), -parenthood.most_years_dead, alive)
 }
 
 fn Chronology.nobody_placed(self) -> Years {

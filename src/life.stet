@@ -1,18 +1,76 @@
 // What some entries say about a life, if they're all taken to be about one person.
+import ./names { Sex }
 import ./records { Entry, EntryId, Record, RecordId, Role, age_error }
 
 // The limits of what's possible, which are wider than what's likely.
 pub const youngest_parent = 14
-pub const oldest_mother = 50
-pub const oldest_father = 80
 pub const longest_life = 105
+
+// How old a parent may be in the year of a child's birth, and how long dead.
+pub table Parenthood | sex: Sex | oldest: Int | most_years_dead: Int {
+  fatherhood         | :male    | 80          | 1
+  motherhood         | :female  | 50          | 0
+}
 
 // The fewest and the most years that can have passed since someone's birth.
 pub data Ages { fewest: Int, most: Int }
 
-// An entry, with the record that it's in. At a wedding or a burial, a father's `relative` is his
-// child, and a husband's is his wife.
-pub data Mention { entry: Entry, record: RecordId, year: Int, is_census: Bool, relative: Ages? }
+const newborn = Ages { fewest: 0, most: 0 }
+const grown_up = Ages { fewest: youngest_parent, most: longest_life }
+const any_age = Ages { fewest: 0, most: longest_life }
+
+// Those of these ages that could have been written as `stated`, if an age was written.
+fn Ages.written_as(self, stated: Int?) -> Ages {
+  age = stated else return self
+  Ages { fewest: max(@fewest, age - age_error(age)), most: min(@most, age + age_error(age)) }
+}
+
+// What's known of someone in the year of a record that names them. Relatives are named at a wedding
+// or a burial even if they died long before.
+data Bounds { ages: Ages, most_years_dead: Int = 0 }
+
+fn bounds_of(role: Role, record: Record) -> Bounds {
+  match role {
+    :infant => Bounds { ages: newborn }
+    :groom | :bride | :head | :wife => Bounds { ages: grown_up }
+    :deceased | :child | :lodger => Bounds { ages: any_age }
+    :father => parent_of(newborn, :fatherhood)
+    :mother => parent_of(newborn, :motherhood)
+    :grooms_father => parent_of(grown_up.written_as(age_in(record, :groom)), :fatherhood)
+    :brides_father => parent_of(grown_up.written_as(age_in(record, :bride)), :fatherhood)
+    :father_of_deceased => parent_of(any_age.written_as(age_in(record, :deceased)), :fatherhood)
+    :husband_of_deceased => husband_of(any_age.written_as(age_in(record, :deceased)))
+  }
+}
+
+fn age_in(record: Record, role: Role) -> Int? {
+  record.entries.first_where(it => it.role == role)?.age
+}
+
+fn parent_of(child: Ages, parenthood: Parenthood) -> Bounds {
+  Bounds {
+    ages: Ages { fewest: child.fewest + youngest_parent, most: child.most + parenthood.oldest },
+    most_years_dead: child.most + parenthood.most_years_dead,
+  }
+}
+
+// He may have married as soon as she was old enough, and died that year at any age. Her age doesn't
+// limit how young he was, and he was born no earlier than anyone's father could have been.
+fn husband_of(wife: Ages) -> Bounds {
+  most_years_wed = wife.most - youngest_parent
+  most = min(most_years_wed + longest_life, parent_of(any_age, :fatherhood).ages.most)
+  Bounds { ages: Ages { fewest: youngest_parent, most }, most_years_dead: most_years_wed }
+}
+
+// An entry, with the record that it's in, and what that says of its person.
+pub data Mention {
+  entry: Entry,
+  record: RecordId,
+  year: Int,
+  is_census: Bool,
+  ages: Ages,
+  most_years_dead: Int,
+}
 
 pub fn mentions_in(held: [Record]) -> Map<EntryId, Mention> {
   claim every record in held {
@@ -23,49 +81,19 @@ pub fn mentions_in(held: [Record]) -> Map<EntryId, Mention> {
   for record in held {
     is_census = record.register is :census
     for entry in record.entries {
-      relative = relatives_ages(record, entry.role)
+      Bounds { ages, most_years_dead } = bounds_of(entry.role, record)
       mentions[entry.id] = Mention {
         entry,
         record: record.id,
         year: record.year,
         is_census,
-        relative,
+        ages: ages.written_as(entry.age),
+        most_years_dead,
       }
     }
   }
 
   mentions
-}
-
-// The fewest and the most years that can have passed since the birth of someone in this role.
-// Relatives are named at a wedding or a burial even if they died long before.
-table years_since_birth(role: Role) -> (Int, Int) {
-  :infant                                     => (0, 0)
-  :father                                     => (youngest_parent, oldest_father)
-  :mother                                     => (youngest_parent, oldest_mother)
-  :groom or :bride or :head or :wife          => (youngest_parent, longest_life)
-  :deceased or :child or :lodger              => (0, longest_life)
-  :grooms_father or :brides_father            => (2 * youngest_parent, oldest_father + longest_life)
-  :father_of_deceased or :husband_of_deceased => (youngest_parent, oldest_father + longest_life)
-}
-
-fn ages_of(role: Role, stated: Int?) -> Ages {
-  (fewest, most) = years_since_birth(role)
-  age = stated else return Ages { fewest, most }
-  Ages { fewest: max(fewest, age - age_error(age)), most: min(most, age + age_error(age)) }
-}
-
-// Whose father or husband someone in this role is, at a wedding or a burial.
-table named_for(role: Role) -> Role? {
-  :grooms_father                              => :groom
-  :brides_father                              => :bride
-  :father_of_deceased or :husband_of_deceased => :deceased
-  else                                        => none
-}
-
-fn relatives_ages(record: Record, role: Role) -> Ages? {
-  relative = try named_for(role)
-  ages_of(relative, record.entries.first_where(it => it.role == relative)?.age)
 }
 
 // A year, and the entries that it rests on.
@@ -75,35 +103,20 @@ fn Mention.clue(self, years_earlier: Int) -> Clue {
   Clue { year: @year - years_earlier, entries: [@entry.id] }
 }
 
-fn Mention.is_of_a_husband(self) -> Bool { @entry.role is :husband_of_deceased }
+fn Mention.earliest_birth(self) -> Clue { @clue(@ages.most) }
 
-fn Mention.earliest_birth(self) -> Clue {
-  most = ages_of(@entry.role, @entry.age).most
-  relative = @relative else return @clue(most)
-  older_by = if @is_of_a_husband() { longest_life - youngest_parent } else { oldest_father }
-  @clue(min(most, relative.most + older_by))
-}
+fn Mention.latest_birth(self) -> Clue { @clue(@ages.fewest) }
 
-// A wife's age doesn't limit how young her husband was.
-fn Mention.latest_birth(self) -> Clue {
-  if @relative is some(child) and not @is_of_a_husband() {
-    return @clue(child.fewest + youngest_parent)
-  }
-
-  @clue(ages_of(@entry.role, @entry.age).fewest)
-}
-
-// A father may die in the year before his child's birth, and a husband in the year of his wedding.
-fn Mention.earliest_death(self) -> Clue {
-  relative = @relative else return @clue(if @entry.role is :father { 1 } else { 0 })
-  @clue(if @is_of_a_husband() { relative.most - youngest_parent } else { relative.most + 1 })
-}
+fn Mention.earliest_death(self) -> Clue { @clue(@most_years_dead) }
 
 fn Mention.dead_by(self) -> Clue? {
   if @entry.role is :deceased or @entry.remarks.has(records.the_late) { @clue(0) } else { none }
 }
 
-fn Mention.is_of_an_adult(self) -> Bool { years_since_birth(@entry.role).0 >= youngest_parent }
+// This goes by the role alone, whatever age is written.
+fn Mention.is_of_an_adult(self) -> Bool {
+  @entry.role is not :infant | :deceased | :child | :lodger
+}
 
 pub data Life {
   mentions: List<Mention>,

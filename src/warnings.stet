@@ -3,7 +3,7 @@ import json { Json }
 import ./chronology
 import ./household { Household }
 import ./label { Label }
-import ./life { Clue, Life, Mention, oldest_father, oldest_mother, youngest_parent }
+import ./life { Clue, Life, Mention, Parenthood, youngest_parent }
 import ./names { Sex }
 import ./records { EntryId, Record, Role }
 import ./tree { Tree }
@@ -121,10 +121,11 @@ fn Review.check_dates(edit self, label: Label, known: Life, is_spouse: Bool) {
 }
 
 fn Review.check_household(edit self, household: Household) {
-  for (place, sex) in [(household.husband, Sex.male), (household.wife, Sex.female)] {
+  places = [(household.husband, Parenthood.fatherhood), (household.wife, Parenthood.motherhood)]
+  for (place, parenthood) in places {
     parent = place else continue
-    @check_sex(parent, sex)
-    for child in household.children { @check_parent(parent, sex, child) }
+    @check_sex(parent, parenthood.sex)
+    for child in household.children { @check_parent(parent, parenthood, child) }
   }
 
   if household.husband is some(husband) and household.wife is some(wife) {
@@ -150,7 +151,7 @@ fn Review.check_couple(edit self, first: Label, second: Label) {
   }
 }
 
-fn Review.check_parent(edit self, parent: Label, sex: Sex, child: Label) {
+fn Review.check_parent(edit self, parent: Label, parenthood: Parenthood, child: Label) {
   (elder_earliest, elder_latest) = @birth_of(parent) else return
   (earliest, latest) = @birth_of(child) else return
   pair: List<Label> = [parent, child]
@@ -160,15 +161,13 @@ fn Review.check_parent(edit self, parent: Label, sex: Sex, child: Label) {
     @warn(:parent_too_young, pair, elder_earliest.entries + latest.entries, message)
   }
 
-  oldest = if sex is :male { oldest_father } else { oldest_mother }
-  if earliest.year - elder_latest.year > oldest {
-    message = "{parent} was over {oldest} when {child} was born."
+  if earliest.year - elder_latest.year > parenthood.oldest {
+    message = "{parent} was over {parenthood.oldest} when {child} was born."
     @warn(:parent_too_old, pair, elder_latest.entries + earliest.entries, message)
   }
 
-  // A child may be born in the year after their father's death.
-  grace = if sex is :male { 1 } else { 0 }
-  if @lives.get(parent)?.dead_by is some(death) and earliest.year > death.year + grace {
+  if @lives.get(parent)?.dead_by is some(death)
+      and earliest.year - death.year > parenthood.most_years_dead {
     message = "{parent} was dead by {death.year}, too early to be a parent of {child}."
     @warn(:born_after_burial, pair, death.entries + earliest.entries, message)
   }
