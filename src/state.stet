@@ -96,6 +96,175 @@ pub fn State.remove_member(edit self, edit tx: Tx, _member_id: Str) {
   }
 }
 
+pub State is saved_state.Stored {
+  keeps_members = true
+
+  // This runs after every change, whichever route or job made it. If a rule is broken, nothing is
+  // saved. It's also proved that nothing breaks a `keeps_rule`. state.tests breaks each one.
+  //
+  // Keep at least one `proved require` in this function itself. Without one, it would have to prove
+  // those of the functions that it calls, in place of leaving them to each route and job.
+  fn rules(before: State, after: State, edit tx: Tx) {
+    // A new table won't compile until it's listed here.
+    State { studies, archives: _, answer_keys: _, desks: _, sharers } = after
+
+    guard_studies(before, after, edit tx)
+    guard_archives_and_answer_keys(before, after, edit tx)
+    guard_desks(before, after, edit tx)
+    guard_sharers(before, after, edit tx)
+
+    // This rule guards both `studies` and `sharers`. Only the writer can have left, or begun to
+    // share.
+    shares_as_player = sharers.all_changes(before.sharers, ((study_id, _), _, _) => {
+      after.shares_only_as_player(study_id, tx.user_id)
+    })
+      and studies.all_changes(before.studies, (study_id, was, _) => {
+        was?.players.has(tx.user_id) != true or after.shares_only_as_player(study_id, tx.user_id)
+      })
+
+    kept_shares_as_player =
+      tx.keeps_rule("nobody shares in a study that they aren't in", shares_as_player)
+    proved require kept_shares_as_player
+  }
+}
+
+fn State.shares_only_as_player(self, study_id: Str, member: Str) -> Bool {
+  not @sharers.has((study_id, member)) or @studies.get(study_id)?.players.has(member) == true
+}
+
+fn guard_studies(before: State, after: State, edit tx: Tx) {
+  State { studies, .. } = after
+
+  true_convener = studies.all_new_values(before.studies, it => it.convener, id => id == tx.user_id)
+  kept_true_convener =
+    tx.keeps_rule("a study's convener is the member who opened it", true_convener)
+  proved require kept_true_convener
+
+  legible = studies.all_new_values(before.studies, it => it.title, title => is_legible(title))
+  kept_legible = tx.keeps_rule("a new title is legible", legible)
+  proved require kept_legible
+
+  stays_closed = studies.all_changes(before.studies, (_, was, now) => {
+    was?.is_closed != true or now?.is_closed != false
+  })
+
+  kept_stays_closed = tx.keeps_rule("a closed study never reopens", stays_closed)
+  proved require kept_stays_closed
+
+  same_terms = studies.all_changes(before.studies, (_, was, now) => {
+    (earlier, later) = (was else return true, now else return true)
+    later.convener == earlier.convener
+      and later.searches_per_day == earlier.searches_per_day
+      and later.closes_at <= earlier.closes_at
+  })
+
+  kept_same_terms =
+    tx.keeps_rule("a study keeps its convener and allowance, and is never put off", same_terms)
+  proved require kept_same_terms
+
+  ended_by_convener = studies.all_changes(before.studies, (_, was, now) => {
+    (earlier, later) = (was else return true, now else return true)
+    is_cut_short =
+      later.closes_at < earlier.closes_at or (later.is_closed and earlier.is_open(tx.now))
+    not is_cut_short or tx.user_id == earlier.convener
+  })
+
+  kept_ended_by_convener = tx.keeps_rule("only its convener ends a study early", ended_by_convener)
+  proved require kept_ended_by_convener
+
+  // Deleting a study takes everyone out of it, so this also keeps it for as long as they stay.
+  others_stay = studies.all_changes(before.studies, (_, was, now) => {
+    earlier = was else return true
+    earlier.players.all((id, _) => id == tx.user_id or now?.players.has(id) == true)
+  })
+
+  kept_others_stay = tx.keeps_rule("nobody takes another player out of a study", others_stay)
+  proved require kept_others_stay
+
+  // A request may break these, so they have messages, and get 409.
+  has_room = studies.all_new_values(before.studies, it => it.players.size, size => size <= 100)
+  tx.guard_rule("a study has at most 100 players", has_room, message: "This study is full.")
+  tx.guard_rule(
+    "a member is in at most 50 studies",
+    studies.count_by(it => it.player, tx.user_id) <= 50,
+    message: "You are in too many studies.",
+  )
+}
+
+fn guard_archives_and_answer_keys(before: State, after: State, edit tx: Tx) {
+  State { studies, archives, answer_keys, .. } = after
+
+  is_fixed = archives.all_changes(before.archives, (_, was, now) => was is none or now is none)
+    and answer_keys.all_changes(before.answer_keys, (_, was, now) => was is none or now is none)
+  kept_is_fixed = tx.keeps_rule("an archive and its answers are never rewritten", is_fixed)
+  proved require kept_is_fixed
+
+  // Otherwise they could be rewritten in two changes.
+  stays_with_study = archives.all_changes(
+    before.archives,
+    (id, _, now) => now is not none or not studies.has(id),
+  )
+    and answer_keys.all_changes(
+      before.answer_keys,
+      (id, _, now) => now is not none or not studies.has(id),
+    )
+  kept_stays_with_study =
+    tx.keeps_rule("an archive and its answers last as long as their study", stays_with_study)
+  proved require kept_stays_with_study
+}
+
+fn guard_desks(before: State, after: State, edit tx: Tx) {
+  State { studies, archives, desks, .. } = after
+
+  only_own_desk = desks.all_changes(before.desks, ((_, player), _, desk) => {
+    player == tx.user_id and (desk is none or desk?.owner == player)
+  })
+
+  kept_only_own_desk = tx.keeps_rule("a player can change only their own desk", only_own_desk)
+  proved require kept_only_own_desk
+
+  only_while_open = desks.all_changes(before.desks, ((study_id, _), _, desk) => {
+    desk is none or (studies.get(study_id) is some(study) and study.is_open(tx.now))
+  })
+
+  kept_only_while_open = tx.keeps_rule("no desk changes after the close", only_while_open)
+  proved require kept_only_while_open
+
+  // Otherwise a player could join again, and get an empty notebook.
+  stays_while_open = desks.all_changes(before.desks, ((study_id, player), _, desk) => {
+    desk is not none
+      or before.studies.get(study_id)?.is_closed != false
+      or tx.members.get(player) is none
+  })
+
+  kept_stays_while_open = tx.keeps_rule("a member's desk stays until the close", stays_while_open)
+  proved require kept_stays_while_open
+
+  // Only the writer's desks can have changed, so this reads them all.
+  reader = private_rows.read_as(tx.user_id)
+  within_allowance = all_desk_changes(before, after, reader, (study_id, was, now) => {
+    studies.get(study_id) is some(study) and desk_rules.counts_every_search(was, now, study, tx.now)
+  })
+
+  kept_within_allowance =
+    tx.keeps_rule("every search counts against the study's allowance", within_allowance)
+  proved require kept_within_allowance
+
+  true_finds = all_desk_changes(before, after, reader, (study_id, was, now) => {
+    desk_rules.finds_what_was_ordered(was, now, archives.get(study_id))
+  })
+
+  kept_true_finds = tx.keeps_rule("a search finds just what it asked for", true_finds)
+  proved require kept_true_finds
+
+  only_held = all_desk_changes(before, after, reader, (study_id, was, now) => {
+    desk_rules.takes_only_held_entries(was, now, archives.get(study_id))
+  })
+
+  kept_only_held = tx.keeps_rule("a tree takes only entries that its player holds", only_held)
+  proved require kept_only_held
+}
+
 // Whether `rule` holds of each desk that was added or edited. It's given the study's id first.
 inline fn all_desk_changes(
   before: State,
@@ -108,157 +277,10 @@ inline fn all_desk_changes(
   })
 }
 
-fn State.shares_only_as_player(self, study_id: Str, member: Str) -> Bool {
-  not @sharers.has((study_id, member)) or @studies.get(study_id)?.players.has(member) == true
-}
+fn guard_sharers(before: State, after: State, edit tx: Tx) {
+  State { sharers, .. } = after
 
-pub State is saved_state.Stored {
-  keeps_members = true
-
-  // This runs after every change, whichever route or job made it. If a rule is broken, nothing is
-  // saved. It's also proved that nothing breaks a `keeps_rule`. state.tests breaks each one.
-  fn rules(before: State, after: State, edit tx: Tx) {
-    // A new table won't compile until it's listed here.
-    State { studies, archives, answer_keys, desks, sharers } = after
-
-    true_convener =
-      studies.all_new_values(before.studies, it => it.convener, id => id == tx.user_id)
-    kept_true_convener =
-      tx.keeps_rule("a study's convener is the member who opened it", true_convener)
-    proved require kept_true_convener
-
-    legible = studies.all_new_values(before.studies, it => it.title, title => is_legible(title))
-    kept_legible = tx.keeps_rule("a new title is legible", legible)
-    proved require kept_legible
-
-    is_fixed = archives.all_changes(before.archives, (_, was, now) => was is none or now is none)
-      and answer_keys.all_changes(before.answer_keys, (_, was, now) => was is none or now is none)
-    kept_is_fixed = tx.keeps_rule("an archive and its answers are never rewritten", is_fixed)
-    proved require kept_is_fixed
-
-    // Otherwise they could be rewritten in two changes.
-    stays_with_study = archives.all_changes(
-      before.archives,
-      (id, _, now) => now is not none or not studies.has(id),
-    )
-      and answer_keys.all_changes(
-        before.answer_keys,
-        (id, _, now) => now is not none or not studies.has(id),
-      )
-    kept_stays_with_study =
-      tx.keeps_rule("an archive and its answers last as long as their study", stays_with_study)
-    proved require kept_stays_with_study
-
-    only_own_desk = desks.all_changes(before.desks, ((_, player), _, desk) => {
-      player == tx.user_id and (desk is none or desk?.owner == player)
-    })
-
-    kept_only_own_desk = tx.keeps_rule("a player can change only their own desk", only_own_desk)
-    proved require kept_only_own_desk
-
-    only_while_open = desks.all_changes(before.desks, ((study_id, _), _, desk) => {
-      desk is none or (studies.get(study_id) is some(study) and study.is_open(tx.now))
-    })
-
-    kept_only_while_open = tx.keeps_rule("no desk changes after the close", only_while_open)
-    proved require kept_only_while_open
-
-    // Otherwise a player could join again, and get an empty notebook.
-    stays_while_open = desks.all_changes(before.desks, ((study_id, player), _, desk) => {
-      desk is not none
-        or before.studies.get(study_id)?.is_closed != false
-        or tx.members.get(player) is none
-    })
-
-    kept_stays_while_open = tx.keeps_rule("a member's desk stays until the close", stays_while_open)
-    proved require kept_stays_while_open
-
-    // Only the writer's desks can have changed, so this reads them all.
-    reader = private_rows.read_as(tx.user_id)
-    within_allowance = all_desk_changes(before, after, reader, (study_id, was, now) => {
-      studies.get(study_id) is some(study)
-        and desk_rules.counts_every_search(was, now, study, tx.now)
-    })
-
-    kept_within_allowance =
-      tx.keeps_rule("every search counts against the study's allowance", within_allowance)
-    proved require kept_within_allowance
-
-    true_finds = all_desk_changes(before, after, reader, (study_id, was, now) => {
-      desk_rules.finds_what_was_ordered(was, now, archives.get(study_id))
-    })
-
-    kept_true_finds = tx.keeps_rule("a search finds just what it asked for", true_finds)
-    proved require kept_true_finds
-
-    only_held = all_desk_changes(before, after, reader, (study_id, was, now) => {
-      desk_rules.takes_only_held_entries(was, now, archives.get(study_id))
-    })
-
-    kept_only_held = tx.keeps_rule("a tree takes only entries that its player holds", only_held)
-    proved require kept_only_held
-
-    stays_closed = studies.all_changes(before.studies, (_, was, now) => {
-      was?.is_closed != true or now?.is_closed != false
-    })
-
-    kept_stays_closed = tx.keeps_rule("a closed study never reopens", stays_closed)
-    proved require kept_stays_closed
-
-    same_terms = studies.all_changes(before.studies, (_, was, now) => {
-      (earlier, later) = (was else return true, now else return true)
-      later.convener == earlier.convener
-        and later.searches_per_day == earlier.searches_per_day
-        and later.closes_at <= earlier.closes_at
-    })
-
-    kept_same_terms =
-      tx.keeps_rule("a study keeps its convener and allowance, and is never put off", same_terms)
-    proved require kept_same_terms
-
-    ended_by_convener = studies.all_changes(before.studies, (_, was, now) => {
-      (earlier, later) = (was else return true, now else return true)
-      is_cut_short =
-        later.closes_at < earlier.closes_at or (later.is_closed and earlier.is_open(tx.now))
-      not is_cut_short or tx.user_id == earlier.convener
-    })
-
-    kept_ended_by_convener =
-      tx.keeps_rule("only its convener ends a study early", ended_by_convener)
-    proved require kept_ended_by_convener
-
-    // Deleting a study takes everyone out of it, so this also keeps it for as long as they stay.
-    others_stay = studies.all_changes(before.studies, (_, was, now) => {
-      earlier = was else return true
-      earlier.players.all((id, _) => id == tx.user_id or now?.players.has(id) == true)
-    })
-
-    kept_others_stay = tx.keeps_rule("nobody takes another player out of a study", others_stay)
-    proved require kept_others_stay
-
-    own_choice = sharers.all_changes(before.sharers, ((_, player), _, _) => player == tx.user_id)
-    kept_own_choice = tx.keeps_rule("only a player starts or ends their own sharing", own_choice)
-    proved require kept_own_choice
-
-    // Only the writer can have left, or begun to share.
-    shares_as_player = sharers.all_changes(before.sharers, ((study_id, _), _, _) => {
-      after.shares_only_as_player(study_id, tx.user_id)
-    })
-      and studies.all_changes(before.studies, (study_id, was, _) => {
-        was?.players.has(tx.user_id) != true or after.shares_only_as_player(study_id, tx.user_id)
-      })
-
-    kept_shares_as_player =
-      tx.keeps_rule("nobody shares in a study that they aren't in", shares_as_player)
-    proved require kept_shares_as_player
-
-    // A request may break these, so they have messages, and get 409.
-    has_room = studies.all_new_values(before.studies, it => it.players.size, size => size <= 100)
-    tx.guard_rule("a study has at most 100 players", has_room, message: "This study is full.")
-    tx.guard_rule(
-      "a member is in at most 50 studies",
-      studies.count_by(it => it.player, tx.user_id) <= 50,
-      message: "You are in too many studies.",
-    )
-  }
+  own_choice = sharers.all_changes(before.sharers, ((_, player), _, _) => player == tx.user_id)
+  kept_own_choice = tx.keeps_rule("only a player starts or ends their own sharing", own_choice)
+  proved require kept_own_choice
 }
