@@ -246,7 +246,7 @@ fn cut_down(shelves: Archive, key: AnswerKey, kept: [Record]) -> (Archive, Answe
   (Archive { ..shelves, records: renumbered }, AnswerKey { ..key, subjects })
 }
 
-// Usually this person's main part, but sometimes a second part, or someone else altogether.
+// Usually this person's first part, but sometimes a second part, or someone else altogether.
 fn careless_label(edit rng: Rng, person: PersonId, others: [PersonId]) -> Label {
   if rng.chance(0.1) { return "p{others[rng.below(others.size)]}" }
   if rng.chance(0.2) { "q{person}" } else { "p{person}" }

@@ -4,8 +4,9 @@ import ./label { Label }
 import ./records { EntryId }
 import ./tree { Tree }
 
-// Who a person in the tree really is. If several are the same real person, then all but the one
-// with the most of that person's entries are duplicates.
+// Who a person in the tree really is. Those who are the same real person are that person's parts.
+// The part with the most of their entries is the principal, which alone earns for links, and the
+// rest are duplicates.
 pub data Identity {
   person: PersonId,
   own_entries: Int,
@@ -65,7 +66,7 @@ pub fn identify(tree: Tree, subjects: [PersonId]) -> Map<Label, Identity> {
     identities[label] = likeliest(entries, subjects) else continue
   }
 
-  principals = largest_parts(identities)
+  principals = choose_principals(identities)
   for label, edit identity in identities {
     identity.is_duplicate = principals[identity.person] != label
   }
@@ -98,33 +99,33 @@ fn likeliest(entries: [EntryId], subjects: [PersonId]) -> Identity? {
   Identity { person: most.key, own_entries: most.value, misplaced }
 }
 
-fn largest_parts(identities: Map<Label, Identity>) -> Map<PersonId, Label> {
+fn choose_principals(identities: Map<Label, Identity>) -> Map<PersonId, Label> {
   claim every _, part in identities { has_part_as_large(part, result, identities) }
 
-  var largest = Map<PersonId, Label>()
+  var principals = Map<PersonId, Label>()
   for label, part in identities {
-    invariant every person, chosen in largest { identities.get(chosen)?.person == person }
+    invariant every person, chosen in principals { identities.get(chosen)?.person == person }
     invariant every each, earlier in identities {
-      _rest.has(each) or has_part_as_large(earlier, largest, identities)
+      _rest.has(each) or has_part_as_large(earlier, principals, identities)
     }
 
-    if largest.get(part.person) is some(rival)
+    if principals.get(part.person) is some(rival)
         and identities[rival].own_entries >= part.own_entries {
       continue
     }
 
-    largest[part.person] = label
+    principals[part.person] = label
   }
 
-  largest
+  principals
 }
 
 spec fn has_part_as_large(
   part: Identity,
-  largest: Map<PersonId, Label>,
+  principals: Map<PersonId, Label>,
   identities: Map<Label, Identity>,
 ) -> Bool {
-  largest.get(part.person) is some(label)
+  principals.get(part.person) is some(label)
     and identities.get(label) is some(chosen)
     and chosen.person == part.person
     and chosen.own_entries >= part.own_entries

@@ -40,7 +40,7 @@ pub fn missed_links(
   missed = Set.of(score.missed.map(it => it.relationship))
   proof count_same(stated, it => missed.has(it.relationship), it => is_among(it, score.missed))
   drawn = Set.of(links_in(tree).filter_map(link => meaning_of(link, score.identities)))
-  labels = earning_labels(score.identities)
+  labels = principal_labels(score.identities)
   links = stated.filter(it => missed.has(it.relationship)).map(it => {
     Relationship { first, bond, second } = it.relationship
     MissedLink {
@@ -72,7 +72,7 @@ fn why_missed(
 pub fn false_links(score: Score, family: Family) -> List<FalseLink> {
   claim result.size == score.wrong.size
 
-  labels = earning_labels(score.identities)
+  labels = principal_labels(score.identities)
   links = score.wrong.sorted_by(it => (Int(it.bond), it.first[..], it.second[..])).map(link => {
     (first, second) = (score.identities[link.first].person, score.identities[link.second].person)
     truth = match link.bond {
@@ -95,7 +95,7 @@ pub fn inferred_links(score: Score, stated: [Attested], family: Family) -> List<
   claim result.size == score.found.count(it => not is_among(it, stated))
 
   known = Set.of(stated.map(it => it.relationship))
-  labels = earning_labels(score.identities)
+  labels = principal_labels(score.identities)
   links = score.found.filter(it => not known.has(it.relationship)).map(it => {
     Relationship { first, bond, second } = it.relationship
     InferredLink {
@@ -108,8 +108,8 @@ pub fn inferred_links(score: Score, stated: [Attested], family: Family) -> List<
   links.sorted_by(it => (it.first.person, it.second.person, Int(it.bond)))
 }
 
-// The label of each real person's part that earns for links.
-fn earning_labels(identities: Map<Label, Identity>) -> Map<PersonId, Label> {
+// The label of each real person's principal.
+fn principal_labels(identities: Map<Label, Identity>) -> Map<PersonId, Label> {
   var labels = Map<PersonId, Label>()
   for label, part in identities {
     if not part.is_duplicate { labels[part.person] = label }

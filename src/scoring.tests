@@ -201,11 +201,11 @@ fn plain_points(tree: Tree, stated: [Relationship], key: AnswerKey) -> Int {
         }
 
         if not is_drawn { continue }
-        largest =
+        principals =
           [one, other].map(who => parts.filter(it => it.1 == who).sorted_by(it => -it.2)[0].0)
         if not is_true {
           points -= 2
-        } else if largest == [first, second]
+        } else if principals == [first, second]
             and stated.has(Relationship { first: one, bond, second: other }) {
           points += 2
         }
