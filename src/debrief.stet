@@ -5,6 +5,7 @@ import ./desk { Desk }
 import ./entry_costs { PersonCost, costly_people }
 import ./link_costs { FalseLink, InferredLink, MissedLink, is_among }
 import ./reach { VolumeGain, best_volumes, within_reach }
+import ./real_person { LabeledFamily }
 import ./records { entries_in }
 import ./relationships { Attested, Relationship, attested }
 import ./scoring { Score }
@@ -42,14 +43,15 @@ pub fn debrief_of(desk: Desk, archive: Archive, key: AnswerKey) -> Debrief {
   stated = attested(held.sorted_by(record => (record.year, record.id)), key.subjects)
   proof all_links(score, stated, attested(held, key.subjects))
 
+  real = LabeledFamily(key.family, score.identities)
   Debrief {
     points: score.points(),
     possible_points: score.possible_points(),
     within_reach: within_reach(held, key.subjects),
     people: costly_people(desk.tree, score.identities, entries_in(held), key),
-    missed_links: link_costs.missed_links(score, stated, desk.tree, key.family),
-    false_links: link_costs.false_links(score, key.family),
-    inferred_links: link_costs.inferred_links(score, stated, key.family),
+    missed_links: link_costs.missed_links(score, stated, desk.tree, real),
+    false_links: link_costs.false_links(score, real),
+    inferred_links: link_costs.inferred_links(score, stated, real),
     best_volumes: best_volumes(held, archive, key.subjects),
   }
 }
