@@ -3,11 +3,10 @@ import format
 import json { Json }
 import ./archive { AnswerKey, Archive }
 import ./desk { Desk }
-import ./entry_costs { PersonCost, costly_people }
+import ./entry_costs { PersonCost }
 import ./family { Family, PersonId }
-import ./reach { within_reach }
+import ./marking { Marking, mark }
 import ./real_person { RealPerson }
-import ./records { entries_in }
 import ./scoring
 
 // The part of one player's debrief that the class needs. The rest takes far longer to work out.
@@ -16,14 +15,8 @@ pub data Outline { player: Text, points: Int, within_reach: Int, people: List<Pe
 pub fn outline_of(player: Str, desk: Desk, archive: Archive, key: AnswerKey) -> Outline {
   claim result.player == player and result.points == scoring.score(desk.tree, archive, key).points()
 
-  held = desk.notebook.held(archive.records)
-  score = scoring.score(desk.tree, archive, key)
-  Outline {
-    player,
-    points: score.points(),
-    within_reach: within_reach(held, key.subjects),
-    people: costly_people(desk.tree, score.identities, entries_in(held), key),
-  }
+  Marking { score, within_reach, people, .. } = mark(desk, archive, key)
+  Outline { player, points: score.points(), within_reach, people }
 }
 
 pub data PlayerRow { player: Text, points: Int, within_reach: Int }

@@ -2,9 +2,10 @@
 import json { Json }
 import ./archive { AnswerKey, Archive }
 import ./desk { Desk }
-import ./entry_costs { PersonCost, costly_people }
+import ./entry_costs { PersonCost }
 import ./link_costs { FalseLink, InferredLink, MissedLink, is_among }
-import ./reach { VolumeGain, best_volumes, within_reach }
+import ./marking { Marking, mark }
+import ./reach { VolumeGain, best_volumes }
 import ./real_person { LabeledFamily }
 import ./records { entries_in }
 import ./relationships { Attested, Relationship, attested }
@@ -38,8 +39,7 @@ pub fn debrief_of(desk: Desk, archive: Archive, key: AnswerKey) -> Debrief {
         - 2 * result.false_links.size
   }
 
-  held = desk.notebook.held(archive.records)
-  score = scoring.score(desk.tree, archive, key)
+  Marking { held, score, within_reach, people } = mark(desk, archive, key)
   stated = attested(held.sorted_by(record => (record.year, record.id)), key.subjects)
   proof all_links(score, stated, attested(held, key.subjects))
 
@@ -47,8 +47,8 @@ pub fn debrief_of(desk: Desk, archive: Archive, key: AnswerKey) -> Debrief {
   Debrief {
     points: score.points(),
     possible_points: score.possible_points(),
-    within_reach: within_reach(held, key.subjects),
-    people: costly_people(desk.tree, score.identities, entries_in(held), key),
+    within_reach,
+    people,
     missed_links: link_costs.missed_links(score, stated, desk.tree, real),
     false_links: link_costs.false_links(score, real),
     inferred_links: link_costs.inferred_links(score, stated, real),
