@@ -46,33 +46,33 @@ pub fn Score.possible_points(self) -> Int {
 }
 
 pub fn score(tree: Tree, archive: Archive, key: AnswerKey) -> Score {
-  // The other claims take each person to be who this says.
+  // The first says where the identities come from, and the second what that makes them. The other
+  // claims take each person to be who they say.
   claim identical(result.identities, identify(tree, key.subjects))
   claim identity.are_right(result.identities, tree, key.subjects)
 
-  // Whatever is demanded, a record in the archive states it.
+  // Whatever is demanded cites a record in the archive, and that very record states it.
   claim every each in result.found { each.is_stated_in(archive.records, key.subjects) }
   claim every each in result.missed { each.is_stated_in(archive.records, key.subjects) }
 
-  // Whatever a record states is demanded once, and it's found exactly if the tree shows it.
+  // Whatever a record states is demanded once.
   claim every each: Relationship {
     result.found.count(it => it.relationship == each)
         + result.missed.count(it => it.relationship == each)
       == Int(each.is_stated_in(archive.records, key.subjects))
   }
 
+  // It's found if the tree shows it, and missed if it doesn't.
   claim result.found == attested(archive.records, key.subjects)
     .filter(it => is_shown(it.relationship, tree, result.identities))
   claim every each in result.missed { not is_shown(each.relationship, tree, result.identities) }
 
-  // Each false link in the tree is counted as wrong, once.
+  // Each false link in the tree is counted as wrong, once. No true one is, even if no record of it
+  // survived.
   claim every link: Link {
     result.wrong.count_of(link)
       == Int(is_drawn(link, tree) and is_false(link, result.identities, key))
   }
-
-  // A true relationship is never counted as wrong, even if no record of it survived.
-  claim every link in result.wrong { is_false(link, result.identities, key) }
 
   // Everyone is marked out of the same total, which comes from the records and not from the family.
   claim result.possible_points()

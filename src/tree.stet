@@ -192,10 +192,6 @@ pub spec fn Tree.entries_of(self, label: Label) -> [EntryId] {
 
 // Each person's entries. Replies, warnings and scores all start from this.
 pub fn Tree.grouping(self) -> Map<Label, List<EntryId>> {
-  claim every label, entries in result {
-    every entry in entries { @owners.get(entry) == label }
-  }
-
   claim every label: Label { result.has(label) == @people.has(label) }
   claim every label, entries in result { entries == @entries_of(label) }
 
