@@ -3,35 +3,18 @@ import json
 import random { Rng }
 import ./archive { Volume }
 import ./entry_costs { Misplaced }
-import ./family { Family, Person, PersonId }
-import ./fixtures
+import ./family { PersonId }
+import ./fixtures { record_of, sisters_family }
 import ./household { Household }
 import ./label { Label }
 import ./link_costs { Reason }
 import ./notebook { Notebook, Search }
 import ./real_person { RealPerson }
-import ./records { Entry, EntryId, Record, RecordId, Register, Role }
+import ./records { EntryId, Record, RecordId, Role }
 import ./relationships { Bond, Relationship }
 import ./scoring { Link }
 import ./search { Query }
 import ./tree { Tree }
-
-// John (0) and Sarah (1) had Ann (2) and Mary (3).
-fn sample_family() -> Family {
-  john = Person { forename: :john, surname: "Q.", born: 1770, spouses: [1] }
-  sarah = Person { forename: :sarah, surname: "R.", born: 1775, spouses: [0] }
-  ann = Person { forename: :ann, surname: "Q.", born: 1800, father: 0, mother: 1 }
-  Family {
-    surname: "Q.",
-    people: [john, sarah, ann, Person { ..ann, forename: :mary, born: 1802 }],
-  }
-}
-
-fn record_of(id: RecordId, register: Register, year: Int, roles: [(EntryId, Role)]) -> Record {
-  entries =
-    roles.map(((entry, role)) => Entry { id: entry, role, forename: "", surname: "", sex: :male })
-  Record { id, register, parish: :aldwick, year, entries }
-}
 
 // Each record is in a volume of its own.
 fn archive_of(records: [Record]) -> Archive {
@@ -64,7 +47,7 @@ fn with_two_baptisms(people: [(Label, List<EntryId>)], households: [Household]) 
     record_of(2, :marriages, 1798, [(6, :groom), (7, :bride)]),
   ])
 
-  key = AnswerKey { family: sample_family(), subjects: [3, 0, 1, 2, 0, 1, 0, 1] }
+  key = AnswerKey { family: sisters_family(), subjects: [3, 0, 1, 2, 0, 1, 0, 1] }
   told = debrief_of(desk_holding([0, 1], tree_of(people, households)), shelves, key)
   expect told.within_reach == 12 and told.possible_points == 14
   told
@@ -175,7 +158,7 @@ fn with_a_census() -> Debrief {
     record_of(1, :baptisms, 1800, [(3, :infant), (4, :father), (5, :mother)]),
   ])
 
-  key = AnswerKey { family: sample_family(), subjects: [0, 1, 2, 2, 0, 1] }
+  key = AnswerKey { family: sisters_family(), subjects: [0, 1, 2, 2, 0, 1] }
   tree = tree_of([("john", [0]), ("sarah", [1]), ("ann", [2])], [johns_household(["ann"])])
   debrief_of(desk_holding([0], tree), shelves, key)
 }

@@ -1,11 +1,29 @@
-// Helpers for the tests of warnings and scores.
+// Records, families and trees that several modules' tests share.
 import random { Rng }
 import ./archive { AnswerKey }
-import ./family { PersonId }
+import ./family { Family, Person, PersonId }
 import ./household { Household }
 import ./label { Label }
-import ./records { EntryId, Record }
+import ./records { Entry, EntryId, Record, RecordId, Register, Role }
 import ./tree { Tree }
+
+// A record for tests in which only the ids and the roles of its entries matter.
+pub fn record_of(id: RecordId, register: Register, year: Int, roles: [(EntryId, Role)]) -> Record {
+  entries =
+    roles.map(((entry, role)) => Entry { id: entry, role, forename: "", surname: "", sex: :male })
+  Record { id, register, parish: :aldwick, year, entries }
+}
+
+// John (0) and Sarah (1) had Ann (2) in 1800 and Mary (3) in 1802.
+pub fn sisters_family() -> Family {
+  john = Person { forename: :john, surname: "Q.", born: 1770, spouses: [1] }
+  sarah = Person { forename: :sarah, surname: "R.", born: 1775, spouses: [0] }
+  ann = Person { forename: :ann, surname: "Q.", born: 1800, father: 0, mother: 1 }
+  Family {
+    surname: "Q.",
+    people: [john, sarah, ann, Person { ..ann, forename: :mary, born: 1802 }],
+  }
+}
 
 pub fn label_of(person: PersonId) -> Label { "p{person}" }
 

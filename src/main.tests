@@ -10,6 +10,7 @@ import server/scenarios {
 import server/two_worlds
 import ./archive { AnswerKey, Archive, Volume }
 import ./family { Family, Person }
+import ./fixtures { sisters_family }
 import ./household { Household }
 import ./records { Entry, EntryId, Record, Register }
 import ./search { Query }
@@ -1055,11 +1056,7 @@ fn add_sisters_study(convener: Str) {
   volume = Volume { ..rigged_volume(:baptisms), from: 1800, to: 1824 }
   records: List<Record> = [sisters_baptism(0, "Ann", 1800), sisters_baptism(1, "Mary", 1802)]
 
-  john = Person { forename: :john, surname: "Q.", born: 1770, spouses: [1] }
-  sarah = Person { forename: :sarah, surname: "R.", born: 1775, spouses: [0] }
-  ann = Person { forename: :ann, surname: "Q.", born: 1800, father: 0, mother: 1 }
-  people: List<Person> = [john, sarah, ann, Person { ..ann, forename: :mary, born: 1802 }]
-  answers = AnswerKey { family: Family { surname: "Q.", people }, subjects: [2, 0, 1, 3, 0, 1] }
+  answers = AnswerKey { family: sisters_family(), subjects: [2, 0, 1, 3, 0, 1] }
   add_convened_study(convener, Archive { surname: "Q.", volumes: [volume], records }, answers)
 }
 

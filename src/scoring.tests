@@ -1,9 +1,9 @@
 import random
 import ./archive { Volume }
 import ./family { Family, Person }
-import ./fixtures { label_of, muddled_tree, true_tree }
+import ./fixtures { label_of, muddled_tree, record_of, true_tree }
 import ./household { Household }
-import ./records { Entry, EntryId, Record, Role }
+import ./records { EntryId, Record }
 import ./names
 
 // John (0) and Mary (1) had two sons (2 and 3), and there's another John (4). No record names the
@@ -19,20 +19,17 @@ fn sample() -> (Archive, AnswerKey) {
     john,
   ]
   records: List<Record> = [
-    record_of(0, [(0, :infant), (1, :father), (2, :mother)]),
-    record_of(1, [(3, :infant), (4, :father)]),
-    record_of(2, [(5, :deceased)]),
-    record_of(3, [(6, :deceased)]),
+    record_of(0, :baptisms, 1724, [(0, :infant), (1, :father), (2, :mother)]),
+    record_of(1, :baptisms, 1724, [(3, :infant), (4, :father)]),
+    record_of(2, :burials, 1724, [(5, :deceased)]),
+    record_of(3, :burials, 1724, [(6, :deceased)]),
   ]
   volume = Volume { register: :baptisms, parish: :aldwick, from: 1700, to: 1724, survives: true }
   key = AnswerKey { family: Family { surname: "Q.", people }, subjects: [2, 0, 1, 3, 0, 0, 4] }
-  (Archive { surname: "Q.", volumes: [volume], records }, key)
-}
-
-fn record_of(id: Int, roles: [(EntryId, Role)]) -> Record {
-  entries =
-    roles.map(((entry, role)) => Entry { id: entry, role, forename: "", surname: "", sex: :male })
-  Record { id, register: :baptisms, parish: :aldwick, year: 1724, entries }
+  (
+    Archive { surname: "Q.", volumes: [volume, Volume { ..volume, register: :burials }], records },
+    key,
+  )
 }
 
 // Scores the sample's people, but with these entries for John and his namesake.
