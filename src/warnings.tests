@@ -1,61 +1,11 @@
 import random
 import ./archive
 import ./dice { pick }
-import ./fixtures { muddled_tree, true_tree }
+import ./fixtures { muddled_tree, record_of, true_tree }
 import ./records { Entry }
+import ./sketches { Line, Sketch, he, late_husband, she, sketch }
 
-// A record with one entry, for short. `others` are any more whom it names, with their ages. They
-// aren't in the tree.
-data Line {
-  role: Role,
-  year: Int,
-  age: Int? = none,
-  sex: Sex = :male,
-  remarks: List<Text> = [],
-  others: List<(Role, Int?)> = [],
-}
-
-fn he(role: Role, year: Int, age: Int? = none) -> Line { Line { role, year, age } }
-
-fn she(role: Role, year: Int, age: Int? = none) -> Line { Line { role, year, age, sex: :female } }
-
-fn late_husband(year: Int) -> Line {
-  Line { role: :husband_of_deceased, year, remarks: ["miller", "the late"] }
-}
-
-fn Line.beside(self, role: Role, age: Int?) -> Line {
-  Line { ..self, others: @others + [(role, age)] }
-}
-
-fn record_of(id: Int, line: Line) -> Record {
-  Line { role, year, age, sex, remarks, others } = line
-  entry = Entry { id, role, forename: "J.", surname: "Q.", sex, age, remarks }
-  entries = List.filled_by(others.size, at => {
-    Entry { ..entry, id: 1_000 * (at + 1) + id, role: others[at].0, age: others[at].1, remarks: [] }
-  })
-
-  register: records.Register = if role is :head | :child { :census } else { :baptisms }
-  Record { id, register, parish: :aldwick, year, entries: entries + [entry] }
-}
-
-// A tree and its records. An entry's id is its position in `lines`.
-type Sketch { tree: Tree = Tree(), lines: List<Line> = [] }
-
-// Entries are numbered from 0 in the order given, and so are households.
-fn sketch(people: [(Label, List<Line>)], households: [Household]) -> Sketch {
-  var drawn = Sketch {}
-  for (label, lines) in people {
-    drawn.tree.put_person(label, List.filled_by(lines.size, at => drawn.lines.size + at))
-    drawn.lines.extend(lines)
-  }
-
-  for number, household in households { drawn.tree.put_household("{number}", household) }
-  drawn
-}
-
-fn Sketch.warnings(self) -> List<Warning> {
-  find(@tree, List.filled_by(@lines.size, id => record_of(id, @lines[id])))
-}
+fn Sketch.warnings(self) -> List<Warning> { find(@tree, @held()) }
 
 // Each warning's kind, people and entries, the last two in sorted order.
 fn Sketch.summary(self) -> List<Text> {
@@ -86,8 +36,8 @@ test "some things happen only once in a life" {
 }
 
 test "nobody is two people in one record" {
-  var wedding = record_of(0, he(:groom, 1850)), tree = Tree()
-  wedding.entries.extend(record_of(1, he(:grooms_father, 1850)).entries)
+  wedding = record_of(0, :marriages, 1850, [(0, :groom), (1, :grooms_father)])
+  var tree = Tree()
   tree.put_person("a", [0, 1])
   expect find(tree, [wedding]).map(it => (it.kind, it.entries)) == [(:twice_in_a_record, [0, 1])]
   expect find(tree, [wedding])[0].people == ["a"]
