@@ -7,24 +7,32 @@ import ./sketches { Line, Sketch, he, late_husband, she, sketch }
 
 fn Sketch.warnings(self) -> List<Warning> { find(@tree, @held()) }
 
-// Each warning's kind, people and entries, the last two in sorted order.
+// Each warning's kind, people and entries, in the order in which it gives them.
 fn Sketch.summary(self) -> List<Text> {
-  @warnings().map(it => "{it.kind.name} {it.people.sorted().join(" ")} {it.entries.sorted()}")
+  @warnings().map(it => "{it.kind.name} {it.people.join(" ")} {it.entries}")
 }
 
-// The warnings for a tree in which "a" has the first entries and "b" has the second.
-fn warnings_for(first: [Line], second: [Line], household: Household) -> List<Warning> {
-  sketch([("a", copy first), ("b", copy second)], [household]).warnings()
+// A tree in which "a" has the first entries and "b" has the second.
+fn pair(first: [Line], second: [Line], household: Household) -> Sketch {
+  sketch([("a", copy first), ("b", copy second)], [household])
+}
+
+fn evidence(first: [Line], second: [Line] = [], household: Household = Household {}) -> List<Text> {
+  pair(first, second, household).summary()
 }
 
 fn kinds(first: [Line], second: [Line] = [], household: Household = Household {}) -> List<Kind> {
-  warnings_for(first, second, household).map(warning => warning.kind)
+  pair(first, second, household).warnings().map(warning => warning.kind)
 }
 
-// Each warning's kind, people and entries.
-fn evidence(first: [Line], second: [Line] = [], household: Household = Household {}) -> List<Text> {
-  warnings_for(first, second, household)
-    .map(it => "{it.kind.name} {it.people.join(" ")} {it.entries}")
+fn messages(first: [Line], second: [Line] = [], household: Household = Household {}) -> List<Text> {
+  pair(first, second, household).warnings().map(warning => warning.message)
+}
+
+// This is NOTES.md's list. It doesn't ask `Kind`, so that a slip in that table is noticed.
+fn is_about_dates(warning: Warning) -> Bool {
+  warning.kind is not :two_baptisms | :two_burials | :twice_in_a_record | :twice_in_a_census
+    | :mixed_sexes | :wrong_sex
 }
 
 test "some things happen only once in a life" {
@@ -195,10 +203,6 @@ test "a warning about a household names the people concerned, and an entry of ea
     == ["born_after_burial a b [1, 4]"]
 }
 
-fn messages(first: [Line], second: [Line] = [], household: Household = Household {}) -> List<Text> {
-  warnings_for(first, second, household).map(warning => warning.message)
-}
-
 test "a warning about a household gives the limit or the year that rules it out" {
   (fathered, couple) =
     (Household { husband: "a", children: ["b"] }, Household { husband: "a", wife: "b" })
@@ -264,11 +268,11 @@ fn siblings(parent: [Line], sex: Sex, first: Int, second: Int) -> Sketch {
 
 test "a parent's children can't be too far apart, however little is known of the parent" {
   expect siblings([she(:bride, 1831)], :female, 1776, 1853).summary()
-    == ["dates_cannot_fit a b c [1, 2]"]
+    == ["dates_cannot_fit c a b [2, 1]"]
   expect siblings([], :female, 1800, 1836).summary() == []
-  expect siblings([], :female, 1800, 1837).summary() == ["dates_cannot_fit a b c [0, 1]"]
+  expect siblings([], :female, 1800, 1837).summary() == ["dates_cannot_fit c a b [1, 0]"]
   expect siblings([], :male, 1800, 1866).summary() == []
-  expect siblings([], :male, 1800, 1867).summary() == ["dates_cannot_fit a b c [0, 1]"]
+  expect siblings([], :male, 1800, 1867).summary() == ["dates_cannot_fit c a b [1, 0]"]
 }
 
 fn grandchild_baptized(year: Int) -> Sketch {
@@ -285,7 +289,7 @@ test "a man is at least 28 years older than his grandchild" {
   expect grandchild_baptized(1828).summary() == []
 
   var drawn = grandchild_baptized(1827)
-  expect drawn.summary() == ["dates_cannot_fit child man son [0, 1]"]
+  expect drawn.summary() == ["dates_cannot_fit man son child [0, 1]"]
   drawn.tree.remove_household("1")
   expect drawn.summary() == []
 }
@@ -299,7 +303,7 @@ fn widows_child_baptized(year: Int) -> Sketch {
 
 test "a widow was old enough to marry before her husband died" {
   expect widows_child_baptized(1776).summary() == []
-  expect widows_child_baptized(1777).summary() == ["dates_cannot_fit child man wife [1, 2]"]
+  expect widows_child_baptized(1777).summary() == ["dates_cannot_fit child wife man [2, 1]"]
 }
 
 // "a" has this burial, and a son with no entries, whose child is baptized in `year`.
@@ -313,7 +317,7 @@ fn grandchild_of_the_dead(home: Household, burial: Line, year: Int) -> List<Text
 test "someone with no entries was born by their mother's death, or the year after their father's" {
   (fathered, borne) =
     (Household { husband: "a", children: ["b"] }, Household { wife: "a", children: ["b"] })
-  clash: List<Text> = ["dates_cannot_fit a b c [0, 1]"]
+  clash: List<Text> = ["dates_cannot_fit c b a [1, 0]"]
   expect grandchild_of_the_dead(fathered, he(:deceased, 1750), 1831) == []
   expect grandchild_of_the_dead(fathered, he(:deceased, 1750), 1832) == clash
   expect grandchild_of_the_dead(borne, she(:deceased, 1750), 1830) == []
@@ -339,7 +343,7 @@ test "separate slips in one family are each reported, without the relative who j
   )
 
   expect drawn.summary()
-    == ["dates_cannot_fit ann ann-1 ann-2 [0, 1]", "dates_cannot_fit mary mary-1 mary-2 [2, 3]"]
+    == ["dates_cannot_fit ann-2 ann ann-1 [1, 0]", "dates_cannot_fit mary-2 mary mary-1 [3, 2]"]
 }
 
 test "a clash across relatives is told a link at a time, with its years" {
@@ -396,20 +400,20 @@ fn marys_line(wife: Label?, d_baptized: Int) -> Sketch {
 
 test "links that no years could fit aren't blamed on the entries of those in them" {
   drawn = marys_line("mary", 1799)
-  expect drawn.summary() == ["dates_cannot_fit a b c d mary []"]
+  expect drawn.summary() == ["dates_cannot_fit mary a b c d []"]
   expect drawn.warnings()[0].message.ends_with(
     "d was born at least 56 years after mary was born; yet mary was at most 50 when d was born."
   )
 }
 
 test "entries are still named where other years would fit the people who are named" {
-  expect marys_line(none, 1799).summary() == ["dates_cannot_fit a b c d mary [0, 1]"]
-  expect marys_line("mary", 1814).summary() == ["parent_too_old d mary [0, 1]"]
+  expect marys_line(none, 1799).summary() == ["dates_cannot_fit mary a b c d [0, 1]"]
+  expect marys_line("mary", 1814).summary() == ["parent_too_old mary d [0, 1]"]
 }
 
 test "a warning that isn't about dates doesn't hide one that is" {
   expect siblings([he(:groom, 1831)], :female, 1800, 1837).summary()
-    == ["wrong_sex a [0]", "dates_cannot_fit a b c [1, 2]"]
+    == ["wrong_sex a [0]", "dates_cannot_fit c a b [2, 1]"]
 }
 
 test "a clash that has a kind of its own is reported once" {
@@ -679,10 +683,13 @@ test "one person, a couple, or a parent and child, are warned about dates exactl
     (first, second) = (lines[..cut], lines[cut..])
     (firsts, seconds) = (possible_spans(first), possible_spans(second))
     for household in households {
-      about_dates = kinds(first, second, household)
-        .filter(it => it is not :two_baptisms | :two_burials | :twice_in_a_census | :wrong_sex)
+      warnings = pair(first, second, household).warnings()
+
+      // Each line is a man's, and in a record of its own.
+      expect not warnings.any(it => it.kind is :mixed_sexes | :twice_in_a_record)
+
       fits = could_be(firsts, seconds, household)
-      if about_dates.is_empty() != fits { misjudged.push("{first} {second} {household}") }
+      if warnings.any(is_about_dates) == fits { misjudged.push("{first} {second} {household}") }
       if fits { possible += 1 } else { impossible += 1 }
     }
   }
@@ -812,11 +819,6 @@ fn draw_family(edit rng: random.Rng) -> Sketch {
   }
 
   drawn
-}
-
-fn is_about_dates(warning: Warning) -> Bool {
-  warning.kind is not :two_baptisms | :two_burials | :twice_in_a_record | :twice_in_a_census
-    | :mixed_sexes | :wrong_sex
 }
 
 // Says how the model disagrees with a tree's warnings about dates, if it does.
