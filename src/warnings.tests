@@ -1,8 +1,8 @@
 import random
 import ./archive
-import ./date_model { could_be, is_possible, most_relatives, possible_spans, relative_of }
-import ./dice { pick }
+import ./date_model { could_be, is_possible, possible_spans, relative_of }
 import ./fixtures { muddled_tree, record_of, true_tree }
+import ./random_sketches { draw_family, draw_lines, draw_ring }
 import ./records { Entry }
 import ./sketches { Line, Sketch, he, late_husband, she, sketch }
 
@@ -535,41 +535,6 @@ test "a father's or a husband's entry binds any namesake just as a household wou
   expect (misjudged, warned > 1_000, spared > 1_000) == (0, true, true)
 }
 
-// Half of the fathers and husbands get a relative with an age. As in an archive, a bride, a groom
-// or a wife is old enough to be one.
-fn draw_relative(edit rng: random.Rng, line: Line) -> Line {
-  relative = relative_of(line.role) else return line
-  if rng.chance(0.5) { return line }
-  youngest = if line.role is :father_of_deceased { 0 } else { 13 }
-  line.beside(relative, age: rng.between(youngest, pick(edit rng, [16, 105])))
-}
-
-// Most of the years are about one of the model's limits apart.
-fn draw_lines(edit rng: random.Rng, count: Int) -> List<Line> {
-  var lines = List<Line>()
-  for _ in 0..count {
-    gap = pick(edit rng, [0, 0, 14, 14, 28, 50, 80, 91, 105]) + rng.between(-2, 2)
-    near = if lines.is_empty() {
-      0
-    } else {
-      pick(edit rng, lines).year + pick(edit rng, [gap, -gap])
-    }
-
-    year = if 1700 <= near <= 1899 { near } else { rng.between(1700, 1899) }
-    role = pick(edit rng, if rng.chance(0.4) { [Role.infant, :deceased][..] } else { Role.all[..] })
-    has_age = role is :deceased | :groom | :bride | :head | :wife | :child | :lodger
-    line = if role is :husband_of_deceased and rng.chance(0.5) {
-      late_husband(year)
-    } else {
-      he(role, year, age: if has_age and rng.chance(0.4) { rng.below(90) } else { none })
-    }
-
-    lines.push(draw_relative(edit rng, line))
-  }
-
-  lines
-}
-
 test "one person, a couple, or a parent and child, are warned about dates exactly if none fit" {
   set_time_limit(2m)
   households: List<Household> = [
@@ -599,76 +564,6 @@ test "one person, a couple, or a parent and child, are warned about dates exactl
 
   expect misjudged.first_items(2).join("; ") == ""
   expect possible > 10_000 and impossible > 10_000
-}
-
-fn near_one_of(edit rng: random.Rng, gaps: [Int]) -> Int {
-  pick(edit rng, gaps) + rng.between(-2, 2)
-}
-
-// About half have no entries. The rest have some that roughly suit this year of birth.
-fn draw_life(edit rng: random.Rng, born: Int) -> List<Line> {
-  var lines = List<Line>()
-  if rng.chance(0.45) { lines.push(he(:infant, born)) }
-  if rng.chance(0.15) {
-    lines.push(he(:deceased, born + near_one_of(edit rng, [16, 28, 50, 80])))
-  }
-
-  if rng.chance(0.15) {
-    year = born + near_one_of(edit rng, [16, 30, 48])
-    role = pick(edit rng, Role.all)
-    line = if role is :husband_of_deceased { late_husband(year) } else { he(role, year) }
-    lines.push(draw_relative(edit rng, line))
-  }
-
-  lines.filter(line => 1700 <= line.year <= 1899)
-}
-
-// Each person is the child, parent or spouse of an earlier one, and born about one of the model's
-// limits away. Some households get another spouse at random, which may close a ring of relatives.
-fn draw_family(edit rng: random.Rng) -> Sketch {
-  labels: List<Label> = List.filled_by(rng.between(3, most_relatives), number => "p{number}")
-  var born: List<Int> = [rng.between(1740, 1820)], households = List<Household>()
-  for label in labels[1..] {
-    other = rng.below(born.size)
-    relative = labels[other]
-    gap = near_one_of(edit rng, [14, 14, 14, 30, 50, 80])
-    (household, year) = if rng.chance(0.2) {
-      apart = near_one_of(edit rng, [0, -50, 50, -91, 91])
-      (Household { husband: relative, wife: label }, born[other] + apart)
-    } else if rng.chance(0.3) and not households.any(it => it.children.has(relative)) {
-      (Household { husband: label, children: [relative] }, born[other] - gap)
-    } else {
-      (Household { husband: relative, children: [label] }, born[other] + gap)
-    }
-
-    is_swapped = gap < 70 and rng.chance(0.6)
-    households.push(
-      if is_swapped {
-        Household { ..household, husband: household.wife, wife: household.husband }
-      } else {
-        household
-      }
-    )
-    born.push(year)
-  }
-
-  rng.shuffle(edit households)
-  var people = List<(Label, List<Line>)>()
-  for at, label in labels { people.push((label, draw_life(edit rng, born[at]))) }
-  var drawn = sketch(people, households)
-  for number, household in households {
-    spouse = pick(edit rng, labels)
-    if rng.chance(0.6) or household.members().has(spouse) { continue }
-    wider = Household {
-      ..household,
-      husband: household.husband else spouse,
-      wife: household.wife else spouse,
-    }
-
-    drawn.tree.put_household("{number}", wider) catch :own_ancestor {}
-  }
-
-  drawn
 }
 
 // Says how the model disagrees with a tree's warnings about dates, if it does.
@@ -702,59 +597,39 @@ fn Sketch.fault_in(self, warnings: [Warning]) -> Text? {
   none
 }
 
-test "each clash in a family is real and needs all its people, and everyone else's dates fit" {
-  set_time_limit(3m)
-  var rng = random.new(1), possible = 0, chains = 0, misjudged = List<Text>()
-  for _ in 0..8_000 {
-    drawn = draw_family(edit rng)
+// Draws this many trees, and returns each one's warnings about dates, which the model has to
+// accept.
+fn checked_warnings(
+  count: Int,
+  draw: fn(edit random.Rng) -> Sketch fails tree.Refusal,
+) -> List<List<Warning>> {
+  var rng = random.new(1), found = List<List<Warning>>(), misjudged = List<Text>()
+  for _ in 0..count {
+    drawn = draw(edit rng)
     warnings = drawn.warnings().filter(is_about_dates)
     if drawn.fault_in(warnings) is some(fault) {
       misjudged.push("{fault}: {drawn.lines} {drawn.tree.owners} {drawn.tree.households}")
     }
 
-    if warnings.is_empty() { possible += 1 }
-    if warnings.any(warning => warning.people.size > 2) { chains += 1 }
+    found.push(warnings)
   }
 
   expect (misjudged.size, misjudged.first_items(1).join("")) == (0, "")
-  expect possible > 1_000 and chains > 500
+  found
 }
 
-// A line of descent whose founder is also the spouse of the last parent in it. That's impossible
-// whatever the years once it's long enough, which `draw_family` seldom draws.
-fn draw_ring(edit rng: random.Rng) -> Sketch {
-  labels: List<Label> = List.filled_by(rng.between(4, most_relatives), number => "p{number}")
-  var households = List<Household>(), people = List<(Label, List<Line>)>()
-  for at in 1..labels.size {
-    parent = some(labels[at - 1])
-    spouse: Label? = if at == labels.size - 1 { labels[0] } else { none }
-    (husband, wife) = if rng.chance(0.5) { (parent, spouse) } else { (spouse, parent) }
-    households.push(Household { husband, wife, children: [labels[at]] })
-  }
-
-  (first, generation) = (rng.between(1720, 1780), rng.between(8, 18))
-  for at, label in labels {
-    people.push((label, draw_life(edit rng, first + at * generation)))
-  }
-
-  rng.shuffle(edit households)
-  sketch(people, households)
+test "each clash in a family is real and needs all its people, and everyone else's dates fit" {
+  set_time_limit(3m)
+  families = checked_warnings(8_000, draw_family)
+  possible = families.count(warnings => warnings.is_empty())
+  chains = families.count(warnings => warnings.any(it => it.people.size > 2))
+  expect possible > 1_000 and chains > 500
 }
 
 test "in a ring of relatives, entries are named only if other years could fit" {
   set_time_limit(2m)
-  var rng = random.new(1), for_links = 0, for_entries = 0, misjudged = List<Text>()
-  for _ in 0..2_000 {
-    drawn = draw_ring(edit rng)
-    warnings = drawn.warnings().filter(is_about_dates)
-    if drawn.fault_in(warnings) is some(fault) {
-      misjudged.push("{fault}: {drawn.lines} {drawn.tree.owners} {drawn.tree.households}")
-    }
-
-    for_links += warnings.count(it => it.entries.is_empty())
-    for_entries += warnings.count(it => it.kind is :dates_cannot_fit and not it.entries.is_empty())
-  }
-
-  expect (misjudged.size, misjudged.first_items(1).join("")) == (0, "")
+  warnings = checked_warnings(2_000, draw_ring).flat_map(of_one_ring => of_one_ring)
+  for_links = warnings.count(it => it.entries.is_empty())
+  for_entries = warnings.count(it => it.kind is :dates_cannot_fit and not it.entries.is_empty())
   expect for_links > 100 and for_entries > 100
 }
