@@ -13,24 +13,14 @@ import ./family { Family, Person }
 import ./fixtures { sisters_family }
 import ./household { Household }
 import ./records { Entry, EntryId, Record, Register }
+import ./scenes/steps {
+  add_people, draw, find_baptism, generous, log_in, merge, open_study, put_person, queries,
+  query_for, records_of, search_volume, sign_up, titled, volumes_of,
+}
 import ./search { Query }
 import ./study { Study }
 
 fn with_server(scenario: fn()) { scenarios.run(main, scenario) }
-
-fn sign_up(name: Str) -> TestClient {
-  as_user(name).with_login(anonymous().post("/join", "name={name}&password={name}+password", :form))
-}
-
-fn log_in(name: Str) -> TestClient {
-  as_user(name)
-    .with_login(anonymous().post("/login", "name={name}&password={name}+password", :form))
-}
-
-// Returns the new study's path.
-fn open_study(convener: TestClient, terms: Str = `{"title":"Autumn"}`) -> Text {
-  "/studies/{convener.post("/studies", terms).text_at("id")}"
-}
 
 test "a study is opened once for each idempotency key, and survives a crash" with scenarios {
   with_server(() => {
@@ -70,8 +60,6 @@ test "a title can't be blank or have a line break, and is kept as it was sent" w
       == " Winter class "
   })
 }
-
-fn titled(title: Str) -> Text { json.object().put("title", title).finish() }
 
 test "a title has at most 80 characters" with scenarios {
   with_server(() => {
@@ -164,30 +152,6 @@ test "a study outlasts its convener, and goes with its last player" with scenari
     wait(1m)
     expect cy.get(study).status() == 404
   })
-}
-
-// Searches the nth of the volumes that survive. The catalog lists baptisms first.
-fn search_volume(player: TestClient, study: Str, n: Int) -> Reply {
-  player.post("{study}/searches", queries(player, study)[n])
-}
-
-// A search of each volume that survives.
-fn queries(player: TestClient, study: Str) -> List<Text> {
-  volumes_of(player, study).filter(volume => volume.survives).map(volume => query_for(volume))
-}
-
-fn volumes_of(player: TestClient, study: Str) -> List<Volume> {
-  json.try_decode<List<Volume>>(player.get("{study}/catalog").json_at("volumes"))
-    else panic("a catalog lists volumes")
-}
-
-fn query_for(volume: Volume) -> Text {
-  json.object()
-    .put("register", volume.register.name)
-    .put("parish", volume.parish.name)
-    .put("from", volume.from)
-    .put("to", volume.to)
-    .finish()
 }
 
 test "each player gets a few searches a day, and a repeat or a lost volume costs none"
@@ -324,32 +288,6 @@ test "searches sent at once never beat the allowance, and one that's delivered i
   })
 }
 
-fn records_of(player: TestClient, study: Str) -> List<Record> {
-  json.try_decode<List<Record>>(player.get("{study}/records").json_at("records"))
-    else panic("it lists records")
-}
-
-// Searches the index for every John, and returns the first one's baptism. The requests are
-// the same for any archive, as the access test needs.
-fn find_baptism(player: TestClient, study: Str) -> Record {
-  for from in 1700..1900 by 25 {
-    query = json.object()
-      .put("register", "baptisms")
-      .put("forename", "john")
-      .put("from", from)
-      .put("to", from + 24)
-    _ = player.post("{study}/searches", query.finish())
-  }
-
-  records_of(player, study).first() else panic("some John's baptism survives")
-}
-
-const generous = `{"title":"Autumn","searches_per_day":20}`
-
-fn put_person(player: TestClient, study: Str, label: Str, entries: [EntryId]) -> Reply {
-  player.put("{study}/people/{label}", json.object().put("entries", entries).finish())
-}
-
 test "a player groups the entries that they hold into people" with scenarios {
   with_server(() => {
     (ann, bo) = (sign_up("ann"), sign_up("bo"))
@@ -437,18 +375,6 @@ test "when two requests would close a loop between them, only one succeeds" with
 
     expect statuses.sorted() == [204, 409]
   })
-}
-
-fn merge(player: TestClient, study: Str, kept: Str, duplicate: Str) -> Reply {
-  player.post("{study}/people/{kept}/merge", json.object().put("duplicate", duplicate).finish())
-}
-
-fn add_people(player: TestClient, study: Str, labels: [Str]) {
-  for label in labels { expect put_person(player, study, label, []).status() == 204 }
-}
-
-fn draw(player: TestClient, study: Str, label: Str, household: Household) {
-  expect player.put("{study}/households/{label}", json.encode(household)).status() == 204
 }
 
 test "a refused merge says why, and changes nothing" with scenarios {
