@@ -14,8 +14,9 @@ import ./fixtures { sisters_family }
 import ./household { Household }
 import ./records { Entry, EntryId, Record, Register }
 import ./scenes/steps {
-  add_people, draw, find_baptism, generous, log_in, merge, open_study, put_person, queries,
-  query_for, records_of, search_volume, sign_up, titled, volumes_of,
+  add_people, add_person, add_players, close_study, join, restart, share, draw, find_baptism,
+  generous, log_in, merge, open_study, put_person, queries, query_for, records_of, search_volume,
+  sign_up, titled, volumes_of,
 }
 import ./search { Query }
 import ./study { Study }
@@ -29,8 +30,7 @@ test "a study is opened once for each idempotency key, and survives a crash" wit
     expect opened.status() == 201 and opened.int_at("searches_per_day") == 5
     expect opened.text_at("closes_at").starts_with("2027-03-15T09:00")
 
-    kill()
-    start([])
+    restart()
     expect ann.post("/studies", `{"title":"Autumn"}`).text_at("id") == opened.text_at("id")
   })
 }
@@ -50,7 +50,7 @@ test "a title can't be blank or have a line break, and is kept as it was sent" w
   with_server(() => {
     ann = sign_up("ann")
     for title in ["", "   ", "a\nb"] {
-      refused = ann.post("/studies", json.object().put("title", title).finish())
+      refused = ann.post("/studies", titled(title))
       expect refused.status() == 400
       expect refused.text_at("error") == "bad_request" and refused.text_at("field") == "title"
     }
@@ -98,14 +98,14 @@ test "a member of 50 studies has to leave one before they open or join another" 
     (ann, bob) = (sign_up("ann"), sign_up("bob"))
     (anns, bobs) = (List.filled_by(50, _ => open_study(ann)), open_study(bob))
     expect_too_many_studies(ann.post("/studies", titled("One more")))
-    expect_too_many_studies(ann.post("{bobs}/players", ""))
+    expect_too_many_studies(join(ann, bobs))
 
-    expect ann.post("{anns[0]}/close", "").status() == 200
+    close_study(ann, anns[0])
     expect_too_many_studies(ann.post("/studies", titled("One more")))
-    expect_too_many_studies(ann.post("{bobs}/players", ""))
+    expect_too_many_studies(join(ann, bobs))
 
     expect ann.delete("{anns[0]}/players/me").status() == 204
-    expect ann.post("{bobs}/players", "").status() == 200
+    add_players(bobs, [ann])
   })
 }
 
@@ -118,8 +118,7 @@ test "each study has an archive of its own, which outlasts a restart" with scena
     expect catalog.body != ann.get("{second}/catalog").body
     expect ann.get("/studies/unknown/catalog").status() == 404
 
-    kill()
-    start([])
+    restart()
     expect ann.get("{first}/catalog").body == catalog.body
   })
 }
@@ -130,12 +129,10 @@ test "members find a study, and join it until it closes" with scenarios {
     _ = open_study(ann, `{"title":"Summer"}`)
     study = open_study(ann, `{"title":"Autumn","days":1}`)
     expect bo.get("/studies").text_at("studies.0.title") == "Autumn"
-    for _ in 0..2 {
-      expect bo.post("{study}/players", "").json_at("players") == `["ann","bo"]`
-    }
+    for _ in 0..2 { expect join(bo, study).json_at("players") == `["ann","bo"]` }
 
     wait(day)
-    expect cy.post("{study}/players", "").text_at("error") == "closed"
+    expect join(cy, study).text_at("error") == "closed"
     expect cy.get(study).json_at("players") == `["ann","bo"]`
   })
 }
@@ -144,7 +141,7 @@ test "a study outlasts its convener, and goes with its last player" with scenari
   with_server(() => {
     (ann, bo, cy) = (sign_up("ann"), sign_up("bo"), sign_up("cy"))
     study = open_study(ann)
-    expect bo.post("{study}/players", "").status() == 200
+    add_players(study, [bo])
     expect ann.delete("/me").status() == 204
     wait(1m)  // A member's rows are deleted in the background.
     expect cy.get(study).json_at("players") == `["bo"]`
@@ -166,11 +163,11 @@ test "each player gets a few searches a day, and a repeat or a lost volume costs
     expect search_volume(ann, study, 2).status() == 429
 
     // Joining again doesn't give a new desk.
-    expect ann.post("{study}/players", "").status() == 200
+    add_players(study, [ann])
     expect search_volume(ann, study, 2).status() == 429
 
     expect search_volume(bo, study, 0).text_at("error") == "not_joined"
-    expect bo.post("{study}/players", "").status() == 200
+    add_players(study, [bo])
     expect search_volume(bo, study, 0).int_at("searches_left") == 1
 
     wait(15h)  // Past midnight.
@@ -298,12 +295,11 @@ test "a player groups the entries that they hold into people" with scenarios {
     expect put_person(ann, study, "Jack", []).status() == 404
     expect put_person(ann, study, "jack", [-1]).text_at("error") == "not_held"
 
-    expect bo.post("{study}/players", "").status() == 200
+    add_players(study, [bo])
     expect put_person(bo, study, "john", [entry]).text_at("error") == "not_held"
     expect bo.delete("{study}/people/john").status() == 404
 
-    kill()
-    start([])
+    restart()
     expect ann.get("{study}/tree").json_at("people.john") == "[{entry}]"
     expect ann.delete("{study}/people/john").status() == 204
     expect put_person(ann, study, "jack", [entry]).status() == 204
@@ -327,9 +323,7 @@ test "a player links people into households" with scenarios {
   with_server(() => {
     ann = sign_up("ann")
     study = open_study(ann)
-    for label in ["john", "mary", "jack"] {
-      expect put_person(ann, study, label, []).status() == 204
-    }
+    add_people(ann, study, ["john", "mary", "jack"])
 
     (path, family) =
       ("{study}/households/mill", `{"husband":"john","wife":"mary","children":["jack"]}`)
@@ -337,8 +331,7 @@ test "a player links people into households" with scenarios {
     expect ann.put(path, `{"husband":"john","wife":"john"}`).status() == 400
     expect ann.put(path, `{"husband":"tom"}`).text_at("error") == "unknown_person"
 
-    kill()
-    start([])
+    restart()
     expect ann.get("{study}/tree").json_at("households.mill") == family
     expect [ann.delete(path).status(), ann.delete(path).status()] == [204, 404]
   })
@@ -352,7 +345,7 @@ test "a label has at most 40 letters, and a household at most 30 children" with 
     expect put_person(ann, study, "a".repeat(41), []).status() == 404
 
     children = List.filled_by(31, number => "child-{number}")
-    for child in children { add_people(ann, study, [child]) }
+    add_people(ann, study, children.map(child => child[..]))
     (full, overfull) = (
       json.object().put("children", children[..30]).finish(),
       json.object().put("children", children).finish(),
@@ -367,7 +360,7 @@ test "when two requests would close a loop between them, only one succeeds" with
   with_server(() => {
     ann = sign_up("ann")
     study = open_study(ann)
-    for label in ["a", "b"] { expect put_person(ann, study, label, []).status() == 204 }
+    add_people(ann, study, ["a", "b"])
     halves = [`{"husband":"a","children":["b"]}`, `{"husband":"b","children":["a"]}`]
     statuses = simulate(only: [], () => {
       tasks.map_index(2, i => ann.put("{study}/households/{i}", halves[i]).status())
@@ -413,7 +406,7 @@ test "a player merges only in their own tree, and only while the study is open" 
   with_server(() => {
     (ann, bob, cy) = (sign_up("ann"), sign_up("bob"), sign_up("cy"))
     study = open_study(ann)
-    expect bob.post("{study}/players", "").status() == 200
+    add_players(study, [bob])
     for player in [ann, bob] { add_people(player, study, ["john-1", "john-2"]) }
     bobs = bob.get("{study}/tree").body
 
@@ -421,7 +414,7 @@ test "a player merges only in their own tree, and only while the study is open" 
     stranger = merge(cy, study, "john-1", "john-2")
     expect stranger.status() == 403 and stranger.text_at("error") == "not_joined"
 
-    expect ann.post("{study}/close", "").status() == 200
+    close_study(ann, study)
     late = merge(bob, study, "john-1", "john-2")
     expect late.status() == 409 and late.text_at("error") == "closed"
     expect bob.get("{study}/tree").body == bobs
@@ -501,7 +494,7 @@ test "only the convener can close a study early, and players can leave only afte
   with_server(() => {
     (ann, bo) = (sign_up("ann"), sign_up("bo"))
     study = open_study(ann)
-    expect bo.post("{study}/players", "").status() == 200
+    add_players(study, [bo])
     expect bo.post("{study}/close", "").text_at("error") == "not_convener"
     expect bo.delete("{study}/players/me").text_at("error") == "still_open"
 
@@ -522,20 +515,19 @@ test "the answers and the scores come out at the close, and not before" with sce
   with_server(() => {
     (ann, bo, cy, di) = (sign_up("ann"), sign_up("bo"), sign_up("cy"), sign_up("di"))
     study = open_study(ann, generous)
-    for player in [bo, cy] { expect player.post("{study}/players", "").status() == 200 }
+    add_players(study, [bo, cy])
 
     baptism = find_baptism(bo, study)
     (infant, father) = (baptism.entries[0].id, baptism.entries[1].id)
-    expect put_person(bo, study, "child", [infant]).status() == 204
-    expect put_person(bo, study, "father", [father]).status() == 204
-    expect bo.put("{study}/households/h", `{"husband":"father","children":["child"]}`).status()
-      == 204
+    add_person(bo, study, "child", [infant])
+    add_person(bo, study, "father", [father])
+    draw(bo, study, "h", Household { husband: "father", children: ["child"] })
 
     for page in ["standings", "score", "family"] {
       expect ann.get("{study}/{page}").text_at("error") == "still_open"
     }
 
-    expect ann.post("{study}/close", "").status() == 200
+    close_study(ann, study)
     expect di.get("{study}/standings").json_at("standings")
       == `[{"place":1,"player":"bo","points":2},`
         + `{"place":2,"player":"ann","points":0},`
@@ -556,13 +548,12 @@ test "the score and the standings show a player's losses, and the total that was
   with_server(() => {
     (ann, bo) = (sign_up("ann"), sign_up("bo"))
     study = open_study(ann, generous)
-    expect bo.post("{study}/players", "").status() == 200
+    add_players(study, [bo])
     baptism = find_baptism(ann, study)
-    expect put_person(ann, study, "child", [baptism.entries[0].id]).status() == 204
-    expect put_person(ann, study, "father", [baptism.entries[1].id]).status() == 204
-    expect ann.put("{study}/households/h", `{"husband":"child","children":["father"]}`).status()
-      == 204
-    expect ann.post("{study}/close", "").status() == 200
+    add_person(ann, study, "child", [baptism.entries[0].id])
+    add_person(ann, study, "father", [baptism.entries[1].id])
+    draw(ann, study, "h", Household { husband: "child", children: ["father"] })
+    close_study(ann, study)
 
     expect bo.get("{study}/standings").json_at("standings")
       == `[{"place":1,"player":"bo","points":0},{"place":2,"player":"ann","points":-2}]`
@@ -585,10 +576,10 @@ test "players who tie are in the order in which they joined, and one who leaves 
   with_server(() => {
     (di, ed, flo) = (sign_up("di"), sign_up("ed"), sign_up("flo"))
     study = open_study(flo, generous)
-    for player in [ed, di] { expect player.post("{study}/players", "").status() == 200 }
+    add_players(study, [ed, di])
     entries = find_baptism(flo, study).entries[..2].map(it => it.id)
-    expect put_person(flo, study, "john", entries).status() == 204
-    expect flo.post("{study}/close", "").status() == 200
+    add_person(flo, study, "john", entries)
+    close_study(flo, study)
     expect flo.get("{study}/standings").json_at("standings")
       == `[{"place":1,"player":"ed","points":0},`
         + `{"place":1,"player":"di","points":0},`
@@ -605,14 +596,14 @@ test "a debrief opens at the close, and is refused just as the score is" with sc
     (ann, bo) = (sign_up("ann"), sign_up("bo"))
     study = open_study(ann, generous)
     baptism = find_baptism(ann, study)
-    expect put_person(ann, study, "john", baptism.entries.map(it => it.id)).status() == 204
+    add_person(ann, study, "john", baptism.entries.map(it => it.id))
     for page in ["score", "debrief"] {
       expect ann.get("{study}/{page}").text_at("error") == "still_open"
       expect bo.get("{study}/{page}").text_at("error") == "not_joined"
       expect ann.get("/studies/unknown/{page}").status() == 404
     }
 
-    expect ann.post("{study}/close", "").status() == 200
+    close_study(ann, study)
     expect bo.get("{study}/debrief").text_at("error") == "not_joined"
     (score, told) = (ann.get("{study}/score"), ann.get("{study}/debrief"))
     for field in ["points", "possible_points"] { expect told.int_at(field) == score.int_at(field) }
@@ -625,14 +616,13 @@ test "a player shares or takes back at any time, and nobody else's choice change
   with_server(() => {
     (ann, bo, cy) = (sign_up("ann"), sign_up("bo"), sign_up("cy"))
     (study, other_study) = (open_study(ann), open_study(bo))
-    expect bo.post("{study}/players", "").status() == 200
-    if each(false, true) { expect ann.post("{study}/close", "").status() == 200 }
+    add_players(study, [bo])
+    if each(false, true) { close_study(ann, study) }
 
     path = "{study}/sharing"
     expect bo.get(path).body == `{"shared":false}`
     for _ in 0..2 { expect bo.put(path, "").status() == 204 }
-    kill()
-    start([])
+    restart()
     expect bo.get(path).body == `{"shared":true}`
     expect ann.get(path).body == `{"shared":false}`
     expect bo.get("{other_study}/sharing").body == `{"shared":false}`
@@ -651,15 +641,15 @@ test "a player shares or takes back at any time, and nobody else's choice change
 fn set_up_class() -> (Text, TestClient, TestClient, TestClient) {
   (ann, bob, cy) = (sign_up("ann"), sign_up("bob"), sign_up("cy"))
   study = open_study(ann, generous)
+  add_players(study, [bob, cy])
   for at, player in [bob, cy] {
-    expect player.post("{study}/players", "").status() == 200
     _ = find_baptism(player, study)
     for query in queries(player, study)[12 * at..12 * at + 12] {
       _ = player.post("{study}/searches", query)
     }
 
     entries = records_of(player, study)[at].entries.map(it => it.id)
-    expect put_person(player, study, "muddle-{at}", entries).status() == 204
+    add_person(player, study, "muddle-{at}", entries)
   }
 
   (study, ann, bob, cy)
@@ -670,7 +660,7 @@ test "only the convener gets a player's debrief, after the close, while it's sha
   with_server(() => {
     (study, ann, bob, cy) = set_up_class()
     (stranger, bobs) = (sign_up("di"), "{study}/debrief?player=bob")
-    expect bob.put("{study}/sharing", "").status() == 204
+    share(bob, study)
     for name in ["bob", "cy", "nobody"] {
       refused = ann.get("{study}/debrief?player={name}")
       expect refused.status() == 409 and refused.text_at("error") == "still_open"
@@ -678,9 +668,8 @@ test "only the convener gets a player's debrief, after the close, while it's sha
 
     expect cy.get(bobs).text_at("error") == "not_convener"
 
-    expect ann.post("{study}/close", "").status() == 200
-    kill()
-    start([])
+    close_study(ann, study)
+    restart()
     own = bob.get("{study}/debrief").body
     expect ann.get(bobs).body == own and own.contains("muddle-0")
     for name in ["cy", "nobody", "ann", "Bob", ""] {
@@ -695,7 +684,7 @@ test "only the convener gets a player's debrief, after the close, while it's sha
     expect ann.get("/studies/unknown/debrief?player=bob").status() == 404
     expect ann.get("{study}/debrief?name=bob").body == ann.get("{study}/debrief").body
 
-    expect cy.put("{study}/sharing", "").status() == 204
+    share(cy, study)
     expect bob.delete("{study}/sharing").status() == 204
     expect ann.get(bobs).status() == 404
     expect ann.get("{study}/debrief?player=cy").body == cy.get("{study}/debrief").body
@@ -703,7 +692,7 @@ test "only the convener gets a player's debrief, after the close, while it's sha
     expect ann.get("{study}/debrief?player=cy").status() == 404
     expect bob.get("{study}/debrief").body == own
 
-    expect bob.put("{study}/sharing", "").status() == 204
+    share(bob, study)
     expect ann.delete("{study}/players/me").status() == 204
     expect ann.get(bobs).text_at("error") == "not_convener"
   })
@@ -728,19 +717,18 @@ test "the convener's class has just those who are sharing now" with scenarios {
   with_server(() => {
     (study, ann, bob, cy) = set_up_class()
     path = "{study}/class"
-    expect bob.put("{study}/sharing", "").status() == 204
+    share(bob, study)
     expect ann.get(path).text_at("error") == "still_open"
     expect cy.get(path).text_at("error") == "not_convener"
 
-    expect ann.post("{study}/close", "").status() == 200
-    kill()
-    start([])
+    close_study(ann, study)
+    restart()
     expect_class_of_one(ann.get(path), "bob", bob.get("{study}/debrief"))
     for other in [bob, cy, sign_up("di")] {
       expect other.get(path).text_at("error") == "not_convener"
     }
 
-    expect cy.put("{study}/sharing", "").status() == 204
+    share(cy, study)
     expect bob.delete("{study}/sharing").status() == 204
     expect_class_of_one(ann.get(path), "cy", cy.get("{study}/debrief"))
 
@@ -755,12 +743,9 @@ test "a class is in the standings' order, and not that in which they shared" wit
   with_server(() => {
     (study, ann, bob, cy) = set_up_class()
     (zoe, di) = (sign_up("zoe"), sign_up("di"))
-    for player in [di, zoe] { expect player.post("{study}/players", "").status() == 200 }
-    for player in [zoe, cy, di, ann, bob] {
-      expect player.put("{study}/sharing", "").status() == 204
-    }
-
-    expect ann.post("{study}/close", "").status() == 200
+    add_players(study, [di, zoe])
+    for player in [zoe, cy, di, ann, bob] { share(player, study) }
+    close_study(ann, study)
 
     (taught, standings) = (ann.get("{study}/class"), ann.get("{study}/standings"))
     for at in 0..5 {
@@ -773,8 +758,8 @@ test "a player who shares and leaves at once is left out of the class" with scen
   with_server(() => {
     (ann, bo) = (sign_up("ann"), sign_up("bo"))
     study = open_study(ann)
-    expect bo.post("{study}/players", "").status() == 200
-    expect ann.post("{study}/close", "").status() == 200
+    add_players(study, [bo])
+    close_study(ann, study)
     (shared, left, taught) = simulate(only: [], () => {
       tasks.all(
         () => bo.put("{study}/sharing", "").status(),
@@ -791,8 +776,8 @@ test "a player who shares and leaves at once is left out of the class" with scen
 test "deleting an account ends its sharing" with scenarios {
   with_server(() => {
     (study, ann, bob, _) = set_up_class()
-    expect bob.put("{study}/sharing", "").status() == 204
-    expect ann.post("{study}/close", "").status() == 200
+    share(bob, study)
+    close_study(ann, study)
     expect bob.delete("/me").status() == 204
     wait(1s)  // They're taken out of their studies in the background.
     expect ann.get("{study}/debrief?player=bob").status() == 404
@@ -805,7 +790,7 @@ test "nobody else can tell what Ann has done in a study that they share" with sc
   two_worlds.run(with_server, worlds => {
     (ann, bo) = (sign_up("ann"), sign_up("bo"))
     study = open_study(ann)
-    expect bo.post("{study}/players", "").status() == 200
+    add_players(study, [bo])
     query = queries(ann, study)[0]
     _ = worlds.secretly(owner: ann, outsiders: [bo, anonymous()], () => {
       _ = ann.post("{study}/searches", query)
@@ -889,7 +874,7 @@ test "before the close, nobody can tell what's in the records that they haven't 
       () => rig_study("thinned", ann),
     )
 
-    expect bo.post("{study}/players", "").status() == 200
+    add_players(study, [bo])
     expect search_rigged(bo, :marriages).text_at("error") == "no_volume"
     expect search_rigged(bo, :baptisms).int_at("records.size") == 1
     expect search_rigged(bo, :burials).text_at("error") == "no_searches_left"
@@ -947,10 +932,8 @@ test "after the close, a debrief tells nothing to anyone with whom it isn't shar
     start([])
 
     study = "/studies/rigged"
-    for player in [ann, bo, cy] {
-      expect player.post("{study}/players", "").status() == 200
-      expect player.put("{study}/sharing", "").status() == 204
-    }
+    add_players(study, [ann, bo, cy])
+    for player in [ann, bo, cy] { share(player, study) }
 
     outsider = if is_shared { cy } else { ann }
     _ = worlds.secretly(owner: bo, outsiders: [outsider, anonymous()], () => {
@@ -965,7 +948,7 @@ test "after the close, a debrief tells nothing to anyone with whom it isn't shar
     expect merge(outsider, study, "john", "john").status() == 404
     expect outsider.put("{study}/households/john", `{"husband":"john"}`).status() == 409
     if not is_shared { expect bo.delete("{study}/sharing").status() == 204 }
-    expect ann.post("{study}/close", "").status() == 200
+    close_study(ann, study)
     worlds.also_get(["{study}/debrief?player=bo"])
   })
 }
@@ -1001,7 +984,7 @@ fn hold_sisters() -> (Text, TestClient) {
   start([])
 
   (study, di) = ("/studies/rigged", as_user("di").with_login(joined))
-  expect di.post("{study}/players", "").status() == 200
+  add_players(study, [di])
   expect search_volume(di, study, 0).int_at("records.size") == 2
   (study, di)
 }
@@ -1014,9 +997,7 @@ fn draw_two_johns(player: TestClient, study: Str) {
     ("ann", [0]),
     ("mary", [3]),
   ]
-  for (label, entries) in people {
-    expect put_person(player, study, label, entries).status() == 204
-  }
+  for (label, entries) in people { add_person(player, study, label, entries) }
 
   draw(player, study, "first", Household { husband: "john-1", wife: "sarah", children: ["ann"] })
   draw(player, study, "second", Household { husband: "john-2", wife: "sarah", children: ["mary"] })
@@ -1026,20 +1007,19 @@ test "merging two Johns outlasts a restart, and takes the score from 9 to 12" wi
   scenarios.run(sisters_main, () => {
     (study, di) = hold_sisters()
     bo = sign_up("bo")  // He draws the same tree, and doesn't merge.
-    expect bo.post("{study}/players", "").status() == 200
+    add_players(study, [bo])
     expect search_volume(bo, study, 0).status() == 200
     for player in [di, bo] { draw_two_johns(player, study) }
     expect merge(di, study, "john-1", "john-2").status() == 204
 
-    kill()
-    start([])
+    restart()
     merged = di.get("{study}/tree")
     expect merged.json_at("people") == `{"john-1":[1,4],"sarah":[2,5],"ann":[0],"mary":[3]}`
     expect merged.json_at("households")
       == `{"first":{"husband":"john-1","wife":"sarah","children":["ann"]},`
         + `"second":{"husband":"john-1","wife":"sarah","children":["mary"]}}`
 
-    expect di.post("{study}/close", "").status() == 200
+    close_study(di, study)
     expect [bo, di].map(player => player.get("{study}/score").int_at("points")) == [9, 12]
   })
 }
@@ -1048,15 +1028,15 @@ test "the convener is shown Bob's work, and not Cy's, when their points differ" 
   scenarios.run(sisters_main, () => {
     (study, convener) = hold_sisters()
     (cy, bob) = (sign_up("cy"), sign_up("bob"))
+    add_players(study, [cy, bob])
     for player in [cy, bob] {
-      expect player.post("{study}/players", "").status() == 200
       expect search_volume(player, study, 0).status() == 200
       draw_two_johns(player, study)
     }
 
     expect merge(cy, study, "john-1", "john-2").status() == 204
-    expect bob.put("{study}/sharing", "").status() == 204
-    expect convener.post("{study}/close", "").status() == 200
+    share(bob, study)
+    close_study(convener, study)
 
     expect [bob, cy].map(player => player.get("{study}/debrief").int_at("points")) == [9, 12]
     expect convener.get("{study}/debrief?player=bob").body == bob.get("{study}/debrief").body
@@ -1085,8 +1065,8 @@ test "a merge into the later John keeps his place, and frees the other's label" 
 test "a warning doesn't stop a merge" with scenarios {
   scenarios.run(sisters_main, () => {
     (study, di) = hold_sisters()
-    expect put_person(di, study, "ann-1", [0]).status() == 204
-    expect put_person(di, study, "ann-2", [3]).status() == 204
+    add_person(di, study, "ann-1", [0])
+    add_person(di, study, "ann-2", [3])
     expect merge(di, study, "ann-1", "ann-2").status() == 204
     warned = di.get("{study}/warnings")
     expect warned.text_at("warnings.0.kind") == "two_baptisms"
@@ -1178,8 +1158,7 @@ test "logging out ends just that session, even across a restart" with scenarios 
     expect first.post("/logout", "").status() == 204
     expect [first, second].map(it => it.get("/studies").status()) == [401, 200]
 
-    kill()
-    start([])
+    restart()
     expect [first, second].map(it => it.get("/studies").status()) == [401, 200]
   })
 }

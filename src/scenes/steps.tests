@@ -1,10 +1,16 @@
 // The steps that scenes share. One that returns a `Reply` leaves its caller to judge it, and the
 // rest expect to succeed.
 import json
-import server/scenarios { Reply, TestClient, anonymous, as_user }
+import server/scenarios { Reply, TestClient, anonymous, as_user, kill, start }
 import ../archive { Volume }
 import ../household { Household }
 import ../records { EntryId, Record }
+
+// Kills the server, and starts it again on the same disk.
+pub fn restart() {
+  kill()
+  start([])
+}
 
 pub fn sign_up(name: Str) -> TestClient {
   as_user(name).with_login(anonymous().post("/join", "name={name}&password={name}+password", :form))
@@ -22,6 +28,20 @@ pub fn titled(title: Str) -> Text { json.object().put("title", title).finish() }
 // Returns the new study's path.
 pub fn open_study(convener: TestClient, terms: Str = `{"title":"Autumn"}`) -> Text {
   "/studies/{convener.post("/studies", terms).text_at("id")}"
+}
+
+pub fn join(player: TestClient, study: Str) -> Reply { player.post("{study}/players", "") }
+
+pub fn add_players(study: Str, players: [TestClient]) {
+  for player in players { expect join(player, study).status() == 200 }
+}
+
+pub fn close_study(convener: TestClient, study: Str) {
+  expect convener.post("{study}/close", "").status() == 200
+}
+
+pub fn share(player: TestClient, study: Str) {
+  expect player.put("{study}/sharing", "").status() == 204
 }
 
 pub fn volumes_of(player: TestClient, study: Str) -> List<Volume> {
@@ -72,8 +92,13 @@ pub fn put_person(player: TestClient, study: Str, label: Str, entries: [EntryId]
   player.put("{study}/people/{label}", json.object().put("entries", entries).finish())
 }
 
+pub fn add_person(player: TestClient, study: Str, label: Str, entries: [EntryId]) {
+  expect put_person(player, study, label, entries).status() == 204
+}
+
+// These people have no entries.
 pub fn add_people(player: TestClient, study: Str, labels: [Str]) {
-  for label in labels { expect put_person(player, study, label, []).status() == 204 }
+  for label in labels { add_person(player, study, label, []) }
 }
 
 pub fn draw(player: TestClient, study: Str, label: Str, household: Household) {
