@@ -3,25 +3,35 @@ import json
 import tasks
 import server/access_test { Customer }
 import server/request_search
-import server/rules
 import server/scenarios {
   Reply, TestClient, anonymous, as_user, day, kill, move_clock, start, wait,
 }
 import server/two_worlds
 import ./archive { AnswerKey, Archive, Volume }
-import ./family { Family, Person }
-import ./fixtures { sisters_family }
 import ./household { Household }
 import ./records { Entry, EntryId, Record, Register }
+import ./scenes/rigged {
+  Rig, add_study, draw_two_johns, hold_sisters, plant, rigged_study, search_rigged,
+}
 import ./scenes/steps {
   add_people, add_person, add_players, close_study, join, restart, share, draw, find_baptism,
   generous, log_in, merge, open_study, put_person, queries, query_for, records_of, search_volume,
   sign_up, titled, volumes_of,
 }
 import ./search { Query }
-import ./study { Study }
 
 fn with_server(scenario: fn()) { scenarios.run(main, scenario) }
+
+// This is for a scene that calls `plant`.
+fn with_rigged_server(scenario: fn()) { scenarios.run(rigged_main, scenario) }
+
+// Given a rig and a member's name, this adds that study and exits. Otherwise it's the real server.
+fn rigged_main() -> u8 {
+  [rig, convener] = Env.args() else return main()
+  known = Rig.from_name(rig.text()) else panic("`plant` names a rig")
+  add_study(known, convener.text()) catch _ { return 1 }
+  0
+}
 
 test "a study is opened once for each idempotency key, and survives a crash" with scenarios {
   with_server(() => {
@@ -423,7 +433,7 @@ test "a player merges only in their own tree, and only while the study is open" 
 
 test "when two people are merged into each other at once, one is left with all that they had"
     with scenarios {
-  scenarios.run(sisters_main, () => {
+  with_rigged_server(() => {
     (study, di) = hold_sisters()
     draw_two_johns(di, study)
     johns = ["john-1", "john-2"]
@@ -440,7 +450,7 @@ test "when two people are merged into each other at once, one is left with all t
 }
 
 test "a merge is saved whole or not at all, whatever fails" with scenarios {
-  scenarios.run(sisters_main, () => {
+  with_rigged_server(() => {
     (study, di) = hold_sisters()
     draw_two_johns(di, study)
     before = di.get("{study}/tree").body
@@ -802,76 +812,23 @@ test "nobody else can tell what Ann has done in a study that they share" with sc
   })
 }
 
-// Given "whole" or "thinned", this adds that study and exits. Otherwise it's the real server.
-fn rigged_main() -> u8 {
-  [world] = Env.args() else return main()
-  add_rigged_study(is_whole: world == "whole") catch _ { return 1 }
-  0
-}
-
-fn rigged_volume(register: Register) -> Volume {
-  Volume { register, parish: :aldwick, from: 1700, to: 1724, survives: register is not :marriages }
-}
-
-// Both have the same catalog and one baptism, but only the whole one has a burial, which is
-// entry 2. Their real families differ too.
-fn add_rigged_study(is_whole: Bool) {
-  john = Entry { id: 0, role: :infant, forename: "John", surname: "Q.", sex: :male }
-  entries: List<Entry> = [john, Entry { ..john, id: 1, role: :father }]
-  baptism = Record { id: 0, register: :baptisms, parish: :aldwick, year: 1710, entries }
-  burial = Record {
-    ..baptism,
-    id: 1,
-    register: :burials,
-    entries: [Entry { ..john, id: 2, role: :deceased }],
-  }
-
-  shelves = Frozen.of(Archive {
-    surname: "Q.",
-    volumes: Register.all.map(rigged_volume),
-    records: if is_whole { [baptism, burial] } else { [baptism] },
-  })
-
-  answers = Frozen.of(archive.generate(if is_whole { 1 } else { 2 }).1)
-  with saved_state.Store = database.open() {
-    database.change(rules.no_caller(), (state, tx) => {
-      study = Study {
-        title: "Rigged",
-        convener: tx.user_id,
-        searches_per_day: 1,
-        closes_at: tx.now + 24h,
-      }
-
-      state.add_study("rigged", study, shelves, answers)
-    })
-  }
-}
-
-// Ann reads the burials, so she can tell which study this has added.
-fn rig_study(world: Str, ann: TestClient) -> Reply {
-  kill()
-  expect scenarios.run_command(world).exit_code == 0
-  start([])
-  expect ann.post("/studies/rigged/players", "").status() == 200
+// Ann reads the burials, so she can tell which of the two studies has been planted. It has no
+// convener, so that none of the writes that two_worlds tries can close it.
+fn plant_and_read_burials(rig: Rig, ann: TestClient) -> Reply {
+  add_players(plant(rig, convener: ""), [ann])
   search_rigged(ann, :burials)
 }
-
-fn search_rigged(player: TestClient, register: Register) -> Reply {
-  player.post("/studies/rigged/searches", query_for(rigged_volume(register)))
-}
-
-fn with_rigged_server(scenario: fn()) { scenarios.run(rigged_main, scenario) }
 
 test "before the close, nobody can tell what's in the records that they haven't ordered"
     with scenarios {
   set_time_limit(3m)
   two_worlds.run(with_rigged_server, worlds => {
-    (ann, bo, study) = (sign_up("ann"), sign_up("bo"), "/studies/rigged")
+    (ann, bo, study) = (sign_up("ann"), sign_up("bo"), rigged_study)
     _ = worlds.secretly_either(
       owner: ann,
       outsiders: [bo, anonymous()],
-      () => rig_study("whole", ann),
-      () => rig_study("thinned", ann),
+      () => plant_and_read_burials(:whole, ann),
+      () => plant_and_read_burials(:thinned, ann),
     )
 
     add_players(study, [bo])
@@ -887,51 +844,14 @@ test "before the close, nobody can tell what's in the records that they haven't 
   })
 }
 
-// Given a member's id, this adds a study that they convene, and exits. Its archive has one baptism,
-// since two_worlds tries every id that it sees in every route.
-fn tiny_main() -> u8 {
-  [convener] = Env.args() else return main()
-  add_tiny_study(convener.text()) catch _ { return 1 }
-  0
-}
-
-fn add_tiny_study(convener: Str) {
-  john = Entry { id: 0, role: :infant, forename: "John", surname: "Q.", sex: :male }
-  entries: List<Entry> = [john, Entry { ..john, id: 1, role: :father }]
-  baptism = Record { id: 0, register: :baptisms, parish: :aldwick, year: 1710, entries }
-  shelves = Archive { surname: "Q.", volumes: [rigged_volume(:baptisms)], records: [baptism] }
-
-  father = Person { forename: :john, surname: "Q.", born: 1680 }
-  people: List<Person> = [father, Person { ..father, born: 1710, father: 0 }]
-  answers = AnswerKey { family: Family { surname: "Q.", people }, subjects: [1, 0] }
-  add_convened_study(convener, shelves, answers)
-}
-
-fn add_convened_study(convener: Str, shelves: Archive, answers: AnswerKey) {
-  with saved_state.Store = database.open() {
-    database.change(rules.no_caller(), (state, tx) => {
-      saved_state.act_as(edit tx, convener)
-      study = Study { title: "Tiny", convener, searches_per_day: 1, closes_at: tx.now + 24h }
-      state.add_study("rigged", study, Frozen.of(shelves), Frozen.of(answers))
-    })
-  }
-}
-
-fn with_tiny_server(scenario: fn()) { scenarios.run(tiny_main, scenario) }
-
 // The worlds differ in what Bo ordered and drew, but not in his points. Either Bo has taken his
 // debrief back from Ann, or he still shares it and it's Cy who looks.
 test "after the close, a debrief tells nothing to anyone with whom it isn't shared" with scenarios {
   set_time_limit(3m)
   is_shared = each(false, true)
-  two_worlds.run(with_tiny_server, worlds => {
-    joined = anonymous().post("/join", "name=ann&password=ann+password", :form)
-    (ann, bo, cy) = (as_user("ann").with_login(joined), sign_up("bo"), sign_up("cy"))
-    kill()
-    expect scenarios.run_command(joined.text_at("id")).exit_code == 0
-    start([])
-
-    study = "/studies/rigged"
+  two_worlds.run(with_rigged_server, worlds => {
+    (ann, bo, cy) = (sign_up("ann"), sign_up("bo"), sign_up("cy"))
+    study = plant(:tiny, convener: "ann")
     add_players(study, [ann, bo, cy])
     for player in [ann, bo, cy] { share(player, study) }
 
@@ -953,58 +873,8 @@ test "after the close, a debrief tells nothing to anyone with whom it isn't shar
   })
 }
 
-// This is like `tiny_main`, but its archive has the baptisms of two sisters.
-fn sisters_main() -> u8 {
-  [convener] = Env.args() else return main()
-  add_sisters_study(convener.text()) catch _ { return 1 }
-  0
-}
-
-// John and Sarah had Ann in 1800 (entries 0 to 2) and Mary in 1802 (entries 3 to 5).
-fn add_sisters_study(convener: Str) {
-  volume = Volume { ..rigged_volume(:baptisms), from: 1800, to: 1824 }
-  records: List<Record> = [sisters_baptism(0, "Ann", 1800), sisters_baptism(1, "Mary", 1802)]
-
-  answers = AnswerKey { family: sisters_family(), subjects: [2, 0, 1, 3, 0, 1] }
-  add_convened_study(convener, Archive { surname: "Q.", volumes: [volume], records }, answers)
-}
-
-fn sisters_baptism(id: Int, forename: Str, year: Int) -> Record {
-  infant = Entry { id: 3 * id, role: :infant, forename, surname: "Q.", sex: :female }
-  father = Entry { ..infant, id: infant.id + 1, role: :father, forename: "John", sex: :male }
-  mother = Entry { ..infant, id: infant.id + 2, role: :mother, forename: "Sarah" }
-  Record { id, register: :baptisms, parish: :aldwick, year, entries: [infant, father, mother] }
-}
-
-// Returns that study's path and its convener, who holds both baptisms.
-fn hold_sisters() -> (Text, TestClient) {
-  joined = anonymous().post("/join", "name=di&password=di+password", :form)
-  kill()
-  expect scenarios.run_command(joined.text_at("id")).exit_code == 0
-  start([])
-
-  (study, di) = ("/studies/rigged", as_user("di").with_login(joined))
-  add_players(study, [di])
-  expect search_volume(di, study, 0).int_at("records.size") == 2
-  (study, di)
-}
-
-fn draw_two_johns(player: TestClient, study: Str) {
-  people: List<(Text, List<EntryId>)> = [
-    ("john-1", [1]),
-    ("sarah", [2, 5]),
-    ("john-2", [4]),
-    ("ann", [0]),
-    ("mary", [3]),
-  ]
-  for (label, entries) in people { add_person(player, study, label, entries) }
-
-  draw(player, study, "first", Household { husband: "john-1", wife: "sarah", children: ["ann"] })
-  draw(player, study, "second", Household { husband: "john-2", wife: "sarah", children: ["mary"] })
-}
-
 test "merging two Johns outlasts a restart, and takes the score from 9 to 12" with scenarios {
-  scenarios.run(sisters_main, () => {
+  with_rigged_server(() => {
     (study, di) = hold_sisters()
     bo = sign_up("bo")  // He draws the same tree, and doesn't merge.
     add_players(study, [bo])
@@ -1025,7 +895,7 @@ test "merging two Johns outlasts a restart, and takes the score from 9 to 12" wi
 }
 
 test "the convener is shown Bob's work, and not Cy's, when their points differ" with scenarios {
-  scenarios.run(sisters_main, () => {
+  with_rigged_server(() => {
     (study, convener) = hold_sisters()
     (cy, bob) = (sign_up("cy"), sign_up("bob"))
     add_players(study, [cy, bob])
@@ -1047,7 +917,7 @@ test "the convener is shown Bob's work, and not Cy's, when their points differ" 
 }
 
 test "a merge into the later John keeps his place, and frees the other's label" with scenarios {
-  scenarios.run(sisters_main, () => {
+  with_rigged_server(() => {
     (study, di) = hold_sisters()
     draw_two_johns(di, study)
     expect merge(di, study, "john-2", "john-1").status() == 204
@@ -1063,7 +933,7 @@ test "a merge into the later John keeps his place, and frees the other's label" 
 }
 
 test "a warning doesn't stop a merge" with scenarios {
-  scenarios.run(sisters_main, () => {
+  with_rigged_server(() => {
     (study, di) = hold_sisters()
     add_person(di, study, "ann-1", [0])
     add_person(di, study, "ann-2", [3])
