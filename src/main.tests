@@ -3,27 +3,25 @@ import json
 import tasks
 import server/access_test { Customer }
 import server/request_search
-import server/scenarios {
-  Reply, TestClient, anonymous, as_user, day, kill, move_clock, start, wait,
-}
+import server/scenarios { Reply, TestClient, anonymous, day, kill, move_clock, start, wait }
 import server/two_worlds
-import ./archive { AnswerKey, Archive, Volume }
+import ./archive { Volume }
 import ./household { Household }
-import ./records { Entry, EntryId, Record, Register }
+import ./records { EntryId, Record }
 import ./scenes/rigged {
   Rig, add_study, draw_two_johns, hold_sisters, plant, rigged_study, search_rigged,
 }
 import ./scenes/steps {
-  add_people, add_person, add_players, close_study, join, restart, share, draw, find_baptism,
-  generous, log_in, merge, open_study, put_person, queries, query_for, records_of, search_volume,
+  add_people, add_person, add_players, close_study, draw, find_baptism, generous, join, log_in,
+  merge, open_study, put_person, queries, query_for, records_of, restart, search_volume, share,
   sign_up, titled, volumes_of,
 }
 import ./search { Query }
 
-fn with_server(scenario: fn()) { scenarios.run(main, scenario) }
+pub fn with_server(scenario: fn()) { scenarios.run(main, scenario) }
 
 // This is for a scene that calls `plant`.
-fn with_rigged_server(scenario: fn()) { scenarios.run(rigged_main, scenario) }
+pub fn with_rigged_server(scenario: fn()) { scenarios.run(rigged_main, scenario) }
 
 // Given a rig and a member's name, this adds that study and exits. Otherwise it's the real server.
 fn rigged_main() -> u8 {
@@ -999,52 +997,4 @@ test "each route keeps members apart" with scenarios {
 test "no sequence of requests breaks a rule" (seed: request_search.Seed) with scenarios {
   set_time_limit(3m)
   request_search.run(with_server, seed, set_up_customer)
-}
-
-test "an old session needs the password to delete the account" with scenarios {
-  with_server(() => {
-    ann = sign_up("ann")
-    wait(day)
-    expect ann.delete("/me").status() == 403
-    expect ann.call("DELETE", "/me", `{"password":"ann password"}`).status() == 204
-  })
-}
-
-test "a login needs no password to delete the account until it's ten minutes old" with scenarios {
-  with_server(() => {
-    (ann, bob) = (sign_up("ann"), sign_up("bob"))
-    wait(9m)
-    expect ann.delete("/me").status() == 204
-    wait(2m)
-    refused = bob.delete("/me")
-    expect refused.status() == 403 and refused.text_at("error") == "bad_password"
-  })
-}
-
-test "logging out ends just that session, even across a restart" with scenarios {
-  with_server(() => {
-    _ = sign_up("bob")
-    (first, second) = (log_in("bob"), log_in("bob"))
-    expect first.post("/logout", "").status() == 204
-    expect [first, second].map(it => it.get("/studies").status()) == [401, 200]
-
-    restart()
-    expect [first, second].map(it => it.get("/studies").status()) == [401, 200]
-  })
-}
-
-test "a token lasts 30 days, however often it's used" with scenarios {
-  with_server(() => {
-    bob = sign_up("bob")
-    for _ in 0..29 {
-      move_clock(day)
-      expect bob.get("/studies").status() == 200
-    }
-
-    move_clock(day - 1m)
-    expect bob.get("/studies").status() == 200
-    move_clock(2m)
-    expect bob.get("/studies").status() == 401
-    expect log_in("bob").get("/studies").status() == 200
-  })
 }
