@@ -79,7 +79,7 @@ These are the ones that neither SPEC.md nor README.md gives.
 - One surviving record that states a relationship is enough to demand it, even if I never ordered
   it, or nothing settles which John it means.
 - If two real people tie for a person's entries, the one whose entry is listed first is taken.
-- Of two equal parts of one real person, the one that was added to the tree first earns for links.
+- Of two equal parts of one real person, the one that was added to the tree first is the principal.
   A false link costs whichever part it's drawn to.
 - A true couple with the husband and wife swapped neither earns nor costs points. A debrief lists
   them as `swapped`, even if one is a duplicate.
