@@ -1,4 +1,5 @@
-// These tests run the real server on a simulated network, disk and clock.
+// Scenes run the real server on a simulated network, disk and clock. This file starts it for them,
+// and has those that try every route by themselves. The rest are in scenes/, by subject.
 import json
 import server/access_test { Customer }
 import server/request_search
