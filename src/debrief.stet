@@ -41,6 +41,16 @@ pub fn debrief_of(desk: Desk, archive: Archive, key: AnswerKey) -> Debrief {
 
   Marking { held, score, within_reach, people } = mark(desk, archive, key)
   stated = attested(held.sorted_by(record => (record.year, record.id)), key.subjects)
+
+  // What the held records state, the archive states too, so the score has found it or missed it.
+  prove every each: Relationship {
+    stated.any(it => it.relationship == each) == each.is_stated_in(held, key.subjects)
+  }
+
+  prove every each: Relationship {
+    if each.is_stated_in(held, key.subjects) { each.is_stated_in(archive.records, key.subjects) }
+  }
+
   proof all_links(score, stated, attested(held, key.subjects))
 
   real = LabeledFamily(key.family, score.identities)
